@@ -1,0 +1,80 @@
+// The rules for fitting one part: its clearance, its turn, and which cutout it gets.
+import ./cutouts { Length, Shape }
+
+const clearance = 30  // 3 mm, on each side.
+
+pub data Part { name: Text, length: Length, width: Length }
+
+// Unturned, a part's length lies along its cutout's length.
+pub table Turn   | degrees: Int | is_sideways: Bool {
+  unturned       | 0            | false
+  quarter        | 90           | true
+  half           | 180          | false
+  three_quarters | 270          | true
+}
+
+claim every turn: Turn { turn.degrees is 0 | 90 | 180 | 270 }
+
+// What the turned part measures along its cutout's length, and across it.
+fn Part.footprint(self, turn: Turn) -> (Length, Length) {
+  if turn.is_sideways { (@width, @length) } else { (@length, @width) }
+}
+
+// The clearance rule, for a part that's centred in the shape and turned by the printed degrees.
+pub spec fn has_clearance(part: Part, turn: Turn, shape: Shape) -> Bool {
+  along = if turn.degrees % 180 == 0 { part.length } else { part.width }
+  across = if turn.degrees % 180 == 0 { part.width } else { part.length }
+  match shape {
+    :rectangle(length, width) => length - along >= 2 * 30 and width - across >= 2 * 30
+    :circle(diameter) => diameter >= 2 * 30
+      and along * along + across * across <= (diameter - 2 * 30) * (diameter - 2 * 30)
+  }
+}
+
+fn Part.fits(self, turn: Turn, shape: Shape) -> Bool {
+  claim result == has_clearance(self, turn, shape)
+
+  (along, across) = @footprint(turn)
+  match shape {
+    :rectangle(_, _) => shape.is_at_least(along + 2 * clearance, across + 2 * clearance)
+    :circle(diameter) => {
+      // The corners are nearest to the wall, so it's the diagonal that has to fit.
+      room = diameter - 2 * clearance
+      room >= 0 and along * along + across * across <= room * room
+    }
+  }
+}
+
+// Whether a point is in the shape. It's measured from the centre in twentieths of a millimetre,
+// so that the edge of a shape of any size is at a whole number.
+spec fn is_inside(shape: Shape, x: Int, y: Int) -> Bool {
+  match shape {
+    :rectangle(length, width) => -length <= x <= length and -width <= y <= width
+    :circle(diameter) => x * x + y * y <= diameter * diameter
+  }
+}
+
+// The harm to rule out is a part that's pinched. One that fits can slide 3 mm toward any of its
+// sides, and every point of it is still in the cutout.
+proof fn part_can_slide(part: Part, turn: Turn, shape: Shape, x: Int, y: Int, slide: Int) {
+  require part.fits(turn, shape)
+  require is_inside(:rectangle(part.footprint(turn).0, part.footprint(turn).1), x, y)
+  require -60 <= slide <= 60
+  claim is_inside(shape, x + slide, y) and is_inside(shape, x, y + slide)
+
+  if shape is :circle(diameter) {
+    (along, across) = part.footprint(turn)
+    point_can_slide(x, y, slide, along, across, diameter)
+    point_can_slide(y, x, slide, across, along, diameter)
+  }
+}
+
+proof fn point_can_slide(x: Int, y: Int, slide: Int, along: Int, across: Int, diameter: Int) {
+  require -along <= x <= along and -across <= y <= across and -60 <= slide <= 60
+  require diameter >= 60 and along * along + across * across <= (diameter - 60) * (diameter - 60)
+  claim (x + slide) * (x + slide) + y * y <= diameter * diameter
+
+  prove along <= diameter - 60
+  prove (x + slide) * (x + slide) <= (along + 60) * (along + 60)
+  prove y * y <= across * across
+}
