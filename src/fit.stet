@@ -1,5 +1,5 @@
 // The rules for fitting one part: its clearance, its turn, and which cutout it gets.
-import ./cutouts { Length, Shape }
+import ./cutouts { Cutout, Length, Shape }
 
 const clearance = 30  // 3 mm, on each side.
 
@@ -43,6 +43,53 @@ fn Part.fits(self, turn: Turn, shape: Shape) -> Bool {
       room >= 0 and along * along + across * across <= room * room
     }
   }
+}
+
+pub data Placement { cutout: Cutout, turn: Turn }
+
+// A part and where it goes. It has no placement if it's too large.
+pub type Fitting { pub readonly part: Part, pub readonly placement: Placement? }
+  claim if @placement is some(placed) { has_clearance(@part, placed.turn, placed.cutout.shape) }
+
+// Gives the part the smallest of these cutouts that fits it, by the least turn.
+pub fn Fitting.best(part: Part, cutouts: [Cutout]) -> Fitting {
+  claim result.part == part
+  claim if result.placement is some(placed) { cutouts.has(placed.cutout) }
+
+  // If any cutout fits, by any turn, the part is placed, and that cutout isn't a better one.
+  claim every other in cutouts {
+    every turn: Turn {
+      if has_clearance(part, turn, other.shape) {
+        result.placement is some(placed) and is_no_worse(placed.cutout, other)
+      }
+    }
+  }
+
+  // A part isn't turned unless it has to be.
+  claim if result.placement is some(placed) and placed.turn != :unturned {
+    placed.turn == :quarter and not has_clearance(part, :unturned, placed.cutout.shape)
+  }
+
+  var best: Placement? = none
+  for cutout in cutouts {
+    turn = part.least_turn(cutout.shape) else continue
+    if best is some(placed) and rank(placed.cutout) <= rank(cutout) { continue }
+    best = Placement { cutout, turn }
+  }
+
+  Fitting { part, placement: best }
+}
+
+// Another half turn leaves a part's footprint as it was, so only two turns are worth trying.
+fn Part.least_turn(self, shape: Shape) -> Turn? {
+  if @fits(:unturned, shape) { :unturned } else if @fits(:quarter, shape) { :quarter } else { none }
+}
+
+fn rank(cutout: Cutout) -> (i128, Int) { (cutout.shape.scaled_area(), cutout.number) }
+
+spec fn is_no_worse(chosen: Cutout, other: Cutout) -> Bool {
+  chosen.shape.scaled_area() < other.shape.scaled_area()
+    or (chosen.shape.scaled_area() == other.shape.scaled_area() and chosen.number <= other.number)
 }
 
 // Whether a point is in the shape. It's measured from the centre in twentieths of a millimetre,

@@ -26,3 +26,42 @@ test "the largest part fits nothing" {
   expect not part(largest, largest).fits(:unturned, :circle(largest))
   expect not part(largest, largest).fits(:unturned, :rectangle(largest, largest))
 }
+
+fn cutout(number: Int, take shape: Shape) -> Cutout { Cutout { number, shape } }
+
+// The catalog number and the degrees that a part of 100 x 40 mm gets.
+fn choice(cutouts: [Cutout]) -> (Int, Int)? {
+  placed = try Fitting.best(part(1000, 400), cutouts).placement
+  (placed.cutout.number, placed.turn.degrees)
+}
+
+test "the smallest cutout that fits wins, wherever it's listed" {
+  var cutouts = [
+    cutout(1, :rectangle(2000, 2000)),
+    cutout(3, :rectangle(1100, 500)),
+    cutout(2, :rectangle(1000, 400)),
+  ]
+  if each(false, true) { cutouts.reverse() }
+  expect choice(cutouts) == (3, 0)
+}
+
+test "a part is turned to get a smaller cutout, and not otherwise" {
+  expect choice([cutout(1, :rectangle(1100, 500)), cutout(2, :rectangle(460, 1060))]) == (2, 90)
+  expect choice([cutout(1, :rectangle(1100, 1100))]) == (1, 0)
+}
+
+test "a tie goes to the lower number, even if that takes a turn" {
+  var cutouts = [cutout(10, :rectangle(1200, 500)), cutout(9, :rectangle(480, 1250))]
+  if each(false, true) { cutouts.reverse() }
+  expect choice(cutouts) == (9, 90)
+}
+
+test "a circle competes by its own area, and not by the square around it" {
+  expect choice([cutout(1, :rectangle(1100, 1100)), cutout(2, :circle(1200))]) == (2, 0)
+  expect choice([cutout(1, :rectangle(1060, 1060)), cutout(2, :circle(1200))]) == (1, 0)
+}
+
+test "a part that nothing fits has no placement" {
+  expect choice([]) is none
+  expect choice([cutout(1, :rectangle(1059, 1059)), cutout(2, :circle(1100))]) is none
+}
