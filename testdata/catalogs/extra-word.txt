@@ -1,0 +1,1 @@
+1 rectangle 5 5 5

@@ -1,0 +1,1 @@
+1 rectangle 10.5 5

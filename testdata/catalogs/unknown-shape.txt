@@ -1,0 +1,3 @@
+1 circle 5
+
+2 hexagon 5

@@ -1,0 +1,4 @@
+﻿9	rectangle 2147483647 1
+
+  # A comment.
+0 circle 007#another
