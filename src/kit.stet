@@ -1,0 +1,15 @@
+// Reads a kit list: a CSV file with the columns name, length and width.
+import csv
+import unicode
+import ./cutouts { Length }
+import ./fit { Part }
+
+data Row { name: Name, length: Length, width: Length }
+type Name = Text where not unicode.trim(it).is_empty(), "can't be blank"
+
+Row is csv.Csv
+
+pub fn parse(text: Str) -> List<Part> {
+  rows = csv.decode<Row>(text, ',', csv.RecordOptions { trim_cells: true })
+  rows.map(row => Part { name: row.name, length: row.length, width: row.width })
+}

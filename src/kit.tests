@@ -1,0 +1,40 @@
+test "each row is a part, even if it repeats another" {
+  wrench = Part { name: "wrench, 10 mm", length: 1400, width: 220 }
+  row = "\"wrench, 10 mm\",1400,220\n"
+  expect parse("name,length,width\n{row}\n{row}") == [wrench, wrench]
+}
+
+test "a spreadsheet's columns are found by name" {
+  expect parse("\u{feff}width, note, name, length\r\n20, spare, bit, 250\r\n,,,\r\n")
+    == [Part { name: "bit", length: 250, width: 20 }]
+}
+
+test "a kit may have no parts" { expect parse("name,length,width\n").is_empty() }
+
+test "every part that's written is read back, in order" (sizes: List<(Length, Length)>) {
+  var text = "name,length,width\n", parts = List<Part>()
+  for index, (length, width) in sizes {
+    text.add("part {index},{length},{width}\n")
+    parts.push(Part { name: "part {index}", length, width })
+  }
+
+  expect parse(text) == parts
+}
+
+fn refusal(row: Str) -> Text {
+  _ = parse("name,length,width\nbit,250,20\n{row}") catch e { return "{e}" }
+  "it was read"
+}
+
+test refusal {
+  "saw,0,20"          => "length: must be 1 to 2147483647, on line 3"
+  "saw,20,-1"         => "width: must be 1 to 2147483647, on line 3"
+  "saw,2147483648,20" => "length: must be 1 to 2147483647, on line 3"
+  "saw,10.5,20"       => "length: must be a whole number, on line 3"
+  " ,10,20"           => "name: can't be blank, on line 3"
+  "saw,10"            => "a row has a different number of cells than the header, on line 3"
+}
+
+test "a kit needs its header" {
+  expect parse(each("", "bit,250,20\n")) fails csv.RecordError { .. }
+}
