@@ -45,6 +45,19 @@ fn Part.fits(self, turn: Turn, shape: Shape) -> Bool {
   }
 }
 
+// The sizes to ask the catalog for, which are the part's footprints with their clearance.
+pub fn Part.sizes_needed(self) -> List<(Length, Length)> {
+  // Asking for these misses no cutout that fits.
+  claim every shape: Shape, turn: Turn {
+    if has_clearance(self, turn, shape) { result.any(size => shape.is_at_least(size.0, size.1)) }
+  }
+
+  // No cutout can be larger than a Length.
+  length = Length.of(@length + 2 * clearance) else return []
+  width = Length.of(@width + 2 * clearance) else return []
+  if length == width { [(length, width)] } else { [(length, width), (width, length)] }
+}
+
 pub data Placement { cutout: Cutout, turn: Turn }
 
 // A part and where it goes. It has no placement if it's too large.
@@ -103,7 +116,7 @@ spec fn is_inside(shape: Shape, x: Int, y: Int) -> Bool {
 
 // The harm to rule out is a part that's pinched. One that fits can slide 3 mm toward any of its
 // sides, and every point of it is still in the cutout.
-proof fn part_can_slide(part: Part, turn: Turn, shape: Shape, x: Int, y: Int, slide: Int) {
+pub proof fn part_can_slide(part: Part, turn: Turn, shape: Shape, x: Int, y: Int, slide: Int) {
   require part.fits(turn, shape)
   require is_inside(:rectangle(part.footprint(turn).0, part.footprint(turn).1), x, y)
   require -60 <= slide <= 60

@@ -65,3 +65,9 @@ test "a part that nothing fits has no placement" {
   expect choice([]) is none
   expect choice([cutout(1, :rectangle(1059, 1059)), cutout(2, :circle(1100))]) is none
 }
+
+test "the catalog is asked for each way that a part can lie" {
+  expect part(1000, 400).sizes_needed() == [(1060, 460), (460, 1060)]
+  expect part(400, 400).sizes_needed() == [(460, 460)]
+  expect part(2_147_483_588, 1).sizes_needed().is_empty()
+}
