@@ -4,6 +4,7 @@
 import cli
 import grants
 import io
+import reopen
 import system
 import ./catalog { Catalog }
 import ./fit { Part }
@@ -20,7 +21,7 @@ data Options {
 Options is cli.Cli { catalog as "CATALOG", kit as "KIT" }
 
 // Each case holds the message for the user.
-type Failure = bad_input(Text) | output_lost(Text)
+type Failure = catalog_lost(Text) | bad_input(Text) | output_lost(Text)
 
 fn read_kit(file: cli.File) -> List<Part> {
   text = io.read_text(file.path()) catch e { fail Failure.bad_input(e.unquoted()) }
@@ -28,11 +29,17 @@ fn read_kit(file: cli.File) -> List<Part> {
 }
 
 fn run(options: Options) {
-  catalog = Catalog.open(grants.readable(options.catalog.path())) catch e {
+  catalog = reopen.after_crash(
+    () => Catalog.open(grants.readable(options.catalog.path()))
+  ) catch e {
     fail Failure.bad_input("{options.catalog.text()}: {e.message}")
   }
 
-  fittings = fitter.fit_kit(catalog, read_kit(options.kit))
+  parts = read_kit(options.kit)
+  fittings = fitter.fit_kit(catalog, parts) catch problem {
+    fail Failure.catalog_lost("{problem.message}, so there's no sheet")
+  }
+
   io.with_stdout(add => add(sheet.format(fittings))) catch e {
     fail Failure.output_lost("the sheet is incomplete: {e}")
   }
@@ -46,6 +53,7 @@ fn main() -> u8 {
   options = cli.read<Options>("foamfit") catch e { return cli.report(e) }
   run(options) catch failure {
     return match failure {
+      :catalog_lost(message) => report(1, message)
       :bad_input(message) => report(2, message)
       :output_lost(message) => report(3, message)
     }

@@ -1,0 +1,75 @@
+#!/usr/bin/env python3
+"""Crashes the real catalog library under the built program, $PROGRAM. It runs in an empty folder."""
+import os
+import re
+import signal
+import subprocess
+import time
+from pathlib import Path
+
+PROGRAM = os.environ["PROGRAM"]
+CATALOG = "".join(f"{n} rectangle {100 + 7 * n} {2200 - 7 * n}\n" for n in range(300))
+KIT = "name,length,width\n" + "".join(
+    f"part {n},{1 + n * 37 % 1500},{1 + n * 91 % 1300}\n" for n in range(50_000)
+)
+
+
+def start():
+    """Starts the program, and returns once it has loaded the catalog and is waiting for its kit."""
+    Path("catalog").write_text(CATALOG)
+    with open("out", "w") as out, open("err", "w") as err:
+        program = subprocess.Popen([PROGRAM, "catalog", "kit"], stdout=out, stderr=err)
+    return program, open("kit", "w")  # This is a named pipe, so opening it waits for the reader.
+
+
+def finish(program, kit, crashes_meanwhile=0):
+    """Sends the kit, and returns the program's exit code, its output and its errors."""
+    with kit:
+        kit.write(KIT)
+    for _ in range(crashes_meanwhile):
+        time.sleep(0.1)
+        crash_library(program)
+    code = program.wait(timeout=50)
+
+    # A development build adds a note about how long its checks take.
+    errors = re.sub(r"note: Testing a `guarded claim`.*\n", "", Path("err").read_text())
+    return code, Path("out").read_text(), errors
+
+
+def children(pid):
+    lists = Path(f"/proc/{pid}/task").glob("*/children")
+    return [int(child) for path in lists for child in path.read_text().split()]
+
+
+def crash_library(program):
+    """Ends the library's process, and returns whether there was one."""
+    try:
+        # The program's own child only starts the library's processes.
+        libraries = [pid for starter in children(program.pid) for pid in children(starter)]
+        for pid in libraries:
+            os.kill(pid, signal.SIGKILL)
+        return bool(libraries)
+    except (FileNotFoundError, ProcessLookupError):
+        return False  # The program has just finished.
+
+
+os.mkfifo("kit")
+code, calm_sheet, errors = finish(*start())
+assert (code, errors) == (0, ""), errors
+assert calm_sheet.count("\npart ") == 50_000
+
+# One crash before the first part, and more while the kit is being fitted.
+program, kit = start()
+assert crash_library(program)
+code, sheet, errors = finish(program, kit, crashes_meanwhile=4)
+assert code == 0, errors
+assert "killed by signal 9" in errors, errors
+assert sheet == calm_sheet
+
+# The catalog can't be reloaded.
+program, kit = start()
+os.remove("catalog")
+assert crash_library(program)
+code, sheet, errors = finish(program, kit)
+assert (code, sheet) == (1, ""), errors
+assert errors.endswith("foamfit: the catalog library keeps failing, so there's no sheet\n"), errors
