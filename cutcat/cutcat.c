@@ -10,6 +10,7 @@
 struct cutcat {
   cutcat_cutout *cutouts;
   size_t count;
+  uint64_t checksum;
 };
 
 typedef struct {
@@ -145,6 +146,29 @@ static int sort_by_number(cutcat *catalog, char *error) {
   return 1;
 }
 
+/* FNV-1a, over the number's four bytes. */
+static uint64_t add_to_checksum(uint64_t checksum, long number) {
+  int shift;
+
+  for (shift = 0; shift < 32; shift += 8) {
+    checksum = (checksum ^ ((number >> shift) & 0xff)) * UINT64_C(0x100000001b3);
+  }
+  return checksum;
+}
+
+static uint64_t checksum_of(const cutcat_cutout *cutouts, size_t count) {
+  uint64_t checksum = UINT64_C(0xcbf29ce484222325);
+  size_t i;
+
+  for (i = 0; i < count; i++) {
+    checksum = add_to_checksum(checksum, cutouts[i].number);
+    checksum = add_to_checksum(checksum, cutouts[i].shape);
+    checksum = add_to_checksum(checksum, cutouts[i].length);
+    checksum = add_to_checksum(checksum, cutouts[i].width);
+  }
+  return checksum;
+}
+
 /* Returns an empty catalog with room for a cutout from each line, or NULL. */
 static cutcat *allocate_for(span text) {
   cutcat *catalog = calloc(1, sizeof *catalog);
@@ -177,6 +201,8 @@ cutcat *cutcat_load(const char *path, char error[CUTCAT_ERROR_SIZE]) {
   } else if (!parse_lines(catalog, text, error) || !sort_by_number(catalog, error)) {
     cutcat_free(catalog);
     catalog = NULL;
+  } else {
+    catalog->checksum = checksum_of(catalog->cutouts, catalog->count);
   }
   free(bytes);
   return catalog;
@@ -186,6 +212,8 @@ void cutcat_free(cutcat *catalog) {
   free(catalog->cutouts);
   free(catalog);
 }
+
+uint64_t cutcat_checksum(const cutcat *catalog) { return catalog->checksum; }
 
 const cutcat_cutout *cutcat_next_at_least(const cutcat *catalog, long length, long width,
                                           size_t *cursor) {

@@ -12,6 +12,7 @@
 #define CUTCAT_H
 
 #include <stddef.h>
+#include <stdint.h>
 
 #define CUTCAT_MAX 2147483647L /* The largest catalog number or size. */
 #define CUTCAT_ERROR_SIZE 160
@@ -28,6 +29,9 @@ typedef struct {
 /* Returns NULL, with a message in error, unless the whole file can be read and is valid. */
 cutcat *cutcat_load(const char *path, char error[CUTCAT_ERROR_SIZE]);
 void cutcat_free(cutcat *catalog);
+
+/* A checksum of the cutouts. The file's comments, spacing and order of lines don't affect it. */
+uint64_t cutcat_checksum(const cutcat *catalog);
 
 /* Returns the next cutout that's at least this long and this wide, in order of catalog number, or
  * NULL if there are no more. Set *cursor to 0 before the first call. */

@@ -17,12 +17,12 @@ static Shape shape_of(const cutcat_cutout *cutout) {
   return (Shape){.kind = Shape_rectangle, .rectangle = {cutout->length, cutout->width}};
 }
 
-static CutoutList catalog_Catalog_at_least(Catalog *self, int64_t length, int64_t width) {
+static Listing catalog_Catalog_at_least(Catalog *self, int64_t length, int64_t width) {
   CutoutList cutouts = {0};
   size_t cursor = 0;
   const cutcat_cutout *cutout;
   while ((cutout = cutcat_next_at_least((cutcat *)self, length, width, &cursor))) {
     stet_push(&cutouts, (Cutout){.number = cutout->number, .shape = shape_of(cutout)});
   }
-  return cutouts;
+  return (Listing){.cutouts = cutouts, .catalog_checksum = cutcat_checksum((cutcat *)self)};
 }

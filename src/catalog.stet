@@ -5,10 +5,14 @@ import ./cutouts { Cutout, Length }
 
 pub foreign type Catalog
 
+// A handle can be reloaded from its file between any two calls, with no sign to the caller. So
+// each answer says which catalog it came from.
+pub data Listing { cutouts: List<Cutout>, catalog_checksum: u64 }
+
 pub port Catalogs {
   Catalog.open(file: grants.Readable) -> Catalog fails glue.LibraryError
 
   // Lists the cutouts that are at least this size as they lie, in order of catalog number.
-  Catalog.at_least(self, length: Length, width: Length) readonly -> List<Cutout>
-    guarded claim result.all(cutout => cutout.shape.is_at_least(length, width))
+  Catalog.at_least(self, length: Length, width: Length) readonly -> Listing
+    guarded claim result.cutouts.all(cutout => cutout.shape.is_at_least(length, width))
 }

@@ -8,10 +8,11 @@ fn sample_catalog() -> Catalog { Catalog.open(grants.readable("testdata/catalog.
 type Side = Int where 1 <= it <= 2700
 
 test "a kit is fitted as if each part had tried the whole catalog" (sizes: List<(Side, Side)>) {
-  catalog = sample_catalog()
-  every_cutout = catalog.at_least(1, 1)
+  every_cutout = sample_catalog().at_least(1, 1).cutouts
   parts = sizes.map(size => Part { name: "part", length: size.0, width: size.1 })
-  expect fit_kit(catalog, parts).map(fitting => (fitting.part, fitting.placement))
+  expect Fitter.new(sample_catalog())
+      .fit_kit(parts)
+      .map(fitting => (fitting.part, fitting.placement))
     == parts.map(part => (part, Fitting.best(part, every_cutout).placement))
 }
 
@@ -22,10 +23,10 @@ type Crashing { crashes: Int }
 Crashing is Catalogs {
   forward open
 
-  fn at_least(self, catalog: Catalog, length: Length, width: Length) -> List<Cutout> {
-    cutouts = Catalogs.at_least(catalog, length, width)  // Only calls that are passed on count.
+  fn at_least(self, catalog: Catalog, length: Length, width: Length) -> Listing {
+    listing = Catalogs.at_least(catalog, length, width)  // Only calls that are passed on count.
     if Catalogs.at_least.calls.size % (@crashes + 1) != 0 { panic("the library crashed") }
-    cutouts
+    listing
   }
 }
 
@@ -37,18 +38,27 @@ fn sample_kit() -> List<Part> {
 }
 
 test "crashes don't change what each part gets" {
-  sim.allow_panics(16)
-  catalog = sample_catalog()
+  sim.allow_panics(20)
   with Catalogs = Crashing { crashes: each(1, 4) } {
-    expect fit_kit(catalog, sample_kit()).map(fitting => fitting.placement?.cutout.number)
+    fitter = Fitter.new(sample_catalog())
+    expect fitter.fit_kit(sample_kit()).map(fitting => fitting.placement?.cutout.number)
       == [101, 102]
   }
 }
 
 test "a library that keeps crashing is an error, and not a part that's too large" {
   sim.allow_panics(5)
-  catalog = sample_catalog()
-  with Catalogs = Crashing { crashes: 5 } {
-    expect fit_kit(catalog, sample_kit()) fails :keeps_failing
+  fitter = Fitter.new(sample_catalog())
+  with Catalogs = Crashing { crashes: 100 } {
+    expect fitter.fit_kit(sample_kit()) fails :keeps_failing
   }
+}
+
+test "a kit isn't fitted from two different catalogs" {
+  for _ in 0..each(1..=4) {
+    Catalogs.at_least.answer_next(Listing { cutouts: [], catalog_checksum: 1 })
+  }
+
+  Catalogs.at_least.answer_next(Listing { cutouts: [], catalog_checksum: 2 })
+  expect Fitter.new(sample_catalog()).fit_kit(sample_kit()) fails :catalog_changed
 }

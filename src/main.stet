@@ -8,7 +8,7 @@ import reopen
 import system
 import ./catalog { Catalog }
 import ./fit { Part }
-import ./fitter
+import ./fitter { Fitter }
 import ./kit
 import ./sheet
 
@@ -35,8 +35,7 @@ fn run(options: Options) {
     fail Failure.bad_input("{options.catalog.text()}: {e.message}")
   }
 
-  parts = read_kit(options.kit)
-  fittings = fitter.fit_kit(catalog, parts) catch problem {
+  fittings = Fitter.new(catalog).fit_kit(read_kit(options.kit)) catch fitter.Problem(problem) {
     fail Failure.catalog_lost("{problem.message}, so there's no sheet")
   }
 

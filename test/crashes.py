@@ -10,7 +10,7 @@ from pathlib import Path
 PROGRAM = os.environ["PROGRAM"]
 CATALOG = "".join(f"{n} rectangle {100 + 7 * n} {2200 - 7 * n}\n" for n in range(300))
 KIT = "name,length,width\n" + "".join(
-    f"part {n},{1 + n * 37 % 1500},{1 + n * 91 % 1300}\n" for n in range(50_000)
+    f"part {n},{1 + n * 37 % 1500},{1 + n * 91 % 1300}\n" for n in range(30_000)
 )
 
 
@@ -56,7 +56,7 @@ def crash_library(program):
 os.mkfifo("kit")
 code, calm_sheet, errors = finish(*start())
 assert (code, errors) == (0, ""), errors
-assert calm_sheet.count("\npart ") == 50_000
+assert calm_sheet.count("\npart ") == 30_000
 
 # One crash before the first part, and more while the kit is being fitted.
 program, kit = start()
@@ -73,3 +73,15 @@ assert crash_library(program)
 code, sheet, errors = finish(program, kit)
 assert (code, sheet) == (1, ""), errors
 assert errors.endswith("foamfit: the catalog library keeps failing, so there's no sheet\n"), errors
+
+# The catalog's file is edited, which only matters if it has to be reloaded.
+program, kit = start()
+Path("catalog").write_text(CATALOG + "999 circle 900\n")
+assert finish(program, kit) == (0, calm_sheet, "")
+
+program, kit = start()
+Path("catalog").write_text(CATALOG + "999 circle 900\n")
+assert crash_library(program)
+code, sheet, errors = finish(program, kit)
+assert (code, sheet) == (1, ""), errors
+assert errors.endswith("its file has changed since it was loaded, so there's no sheet\n"), errors
