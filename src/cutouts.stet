@@ -1,4 +1,5 @@
 // The cutouts that a catalog holds, and their sizes.
+must not panic
 
 // In tenths of a millimetre. The catalog library keeps its numbers in 32 bits.
 pub type Length = Int where 1 <= it <= 2_147_483_647

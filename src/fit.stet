@@ -1,4 +1,6 @@
 // The rules for fitting one part: its clearance, its turn, and which cutout it gets.
+must not panic
+
 import ./cutouts { Cutout, Length, Shape }
 
 const clearance = 30  // 3 mm, on each side.

@@ -70,4 +70,5 @@ test "the catalog is asked for each way that a part can lie" {
   expect part(1000, 400).sizes_needed() == [(1060, 460), (460, 1060)]
   expect part(400, 400).sizes_needed() == [(460, 460)]
   expect part(2_147_483_588, 1).sizes_needed().is_empty()
+  expect part(1, 2_147_483_588).sizes_needed().is_empty()
 }
