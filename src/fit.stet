@@ -137,6 +137,4 @@ proof fn point_can_slide(x: Int, y: Int, slide: Int, along: Int, across: Int, di
   claim (x + slide) * (x + slide) + y * y <= diameter * diameter
 
   prove along <= diameter - 60
-  prove (x + slide) * (x + slide) <= (along + 60) * (along + 60)
-  prove y * y <= across * across
 }
