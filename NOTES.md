@@ -18,3 +18,15 @@
    large if no cutout fits it.
 5. A crash of the catalog library never changes the sheet. I get the same sheet, or an error and
    none.
+
+## Other rules
+- A lower number wins a tie even if the part has to be turned for it.
+  A half turn never helps, so the sheet only ever says 0 or 90.
+- Each section of the sheet keeps the kit's order. Parts may share a name, but a name can't be blank.
+  A control character in one is printed as U+FFFD.
+- An empty catalog is valid, and makes every part too large.
+- Each question to the library gets five tries, so a kit can have any number of crashes in all. An
+  answer with a cutout that's too small counts as a failed try. Crashes are logged on standard error.
+- A crash while the catalog is first being loaded isn't retried, and ends the command with 101.
+- The catalog has to be a real file with a UTF-8 name, since the library opens it again by that name.
+  A pipe from the shell is reported as missing. The kit may be a pipe.
