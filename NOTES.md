@@ -29,4 +29,5 @@
   answer with a cutout that's too small counts as a failed try. Crashes are logged on standard error.
 - A crash while the catalog is first being loaded isn't retried, and ends the command with 101.
 - The catalog has to be a real file with a UTF-8 name, since the library opens it again by that name.
-  A pipe from the shell is reported as missing. The kit may be a pipe.
+  A named pipe, a device or /dev/stdin is refused, and the shell's `<(…)` is reported as missing. The
+  kit may be a pipe.

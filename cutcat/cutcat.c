@@ -4,6 +4,7 @@
 #include <stdio.h>
 #include <stdlib.h>
 #include <string.h>
+#include <sys/stat.h>
 
 #define MAX_WORDS 4
 
@@ -16,6 +17,13 @@ struct cutcat {
 typedef struct {
   const char *start, *end;
 } span;
+
+/* A pipe or a device can't be read twice, and one such as /dev/null would pass for an empty
+ * catalog. Whatever else is wrong with the path is left for read_file to report. */
+static int is_stream(const char *path) {
+  struct stat status;
+  return stat(path, &status) == 0 && !S_ISREG(status.st_mode) && !S_ISDIR(status.st_mode);
+}
 
 /* Returns the file's bytes, or NULL with errno set. */
 static char *read_file(const char *path, size_t *size) {
@@ -184,10 +192,16 @@ static cutcat *allocate_for(span text) {
 
 cutcat *cutcat_load(const char *path, char error[CUTCAT_ERROR_SIZE]) {
   size_t size;
-  char *bytes = read_file(path, &size);
+  char *bytes;
   cutcat *catalog;
   span text;
 
+  if (is_stream(path)) {
+    strcpy(error, "a catalog has to be a real file, and not a pipe or a device");
+    return NULL;
+  }
+
+  bytes = read_file(path, &size);
   if (!bytes) {
     sprintf(error, "%.*s", CUTCAT_ERROR_SIZE - 1, strerror(errno));
     return NULL;

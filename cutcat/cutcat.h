@@ -26,7 +26,8 @@ typedef struct {
   long length, width; /* For a circle, both are its diameter. */
 } cutcat_cutout;
 
-/* Returns NULL, with a message in error, unless the whole file can be read and is valid. */
+/* Returns NULL, with a message in error, unless it's a regular file that can be read whole and is
+ * valid. */
 cutcat *cutcat_load(const char *path, char error[CUTCAT_ERROR_SIZE]);
 void cutcat_free(cutcat *catalog);
 

@@ -26,6 +26,15 @@ expect_text out 'pliers  100.0 x 40.0    90       5  rectangle 46.0 x 106.0'
 expect_exit 2 "$PROGRAM" missing kit
 expect_text err 'foamfit: missing: No such file or directory'
 
+# The library has no standard input, so there it would find an empty catalog.
+expect_exit 2 "$PROGRAM" /dev/stdin kit < catalog
+expect_text err 'a catalog has to be a real file'
+
+# Reloading from a pipe would wait forever.
+mkfifo pipe
+expect_exit 2 timeout 30 "$PROGRAM" pipe kit
+expect_text err 'a catalog has to be a real file'
+
 expect_exit 3 sh -c '"$PROGRAM" catalog kit > /dev/full'
 expect_text err 'the sheet is incomplete'
 
