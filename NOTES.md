@@ -25,6 +25,7 @@
 - Each section of the sheet keeps the kit's order. Parts may share a name, but a name can't be blank.
   A control character in one is printed as U+FFFD.
 - An empty catalog is valid, and makes every part too large.
+- In both files, a line ends in LF or CR LF. A file whose lines end in CR alone is refused.
 - Each question to the library gets five tries, so a kit can have any number of crashes in all. An
   answer with a cutout that's too small counts as a failed try. Crashes are logged on standard error.
 - A crash while the catalog is first being loaded isn't retried, and ends the command with 101.

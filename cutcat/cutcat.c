@@ -54,6 +54,13 @@ static char *read_file(const char *path, size_t *size) {
 
 static int is_blank(char c) { return c == ' ' || c == '\t' || c == '\r'; }
 
+/* Whether the line goes on after a CR. In a file whose lines end in CR alone, one comment would
+ * otherwise hide every cutout after it. */
+static int has_inner_cr(span line) {
+  while (line.start < line.end && is_blank(line.end[-1])) line.end--;
+  return memchr(line.start, '\r', line.end - line.start) != NULL;
+}
+
 /* Returns how many words the line has before any comment, and stores the first MAX_WORDS. */
 static size_t split_words(span line, span words[MAX_WORDS]) {
   const char *at = line.start;
@@ -123,6 +130,11 @@ static int parse_lines(cutcat *catalog, span text, char *error) {
     line.start = text.start;
     line.end = newline ? newline : text.end;
     text.start = newline ? newline + 1 : text.end;
+    if (has_inner_cr(line)) {
+      sprintf(error, "line %lu: a line has to end in LF or CR LF", line_number);
+      return 0;
+    }
+
     count = split_words(line, words);
     if (count == 0) continue;
 

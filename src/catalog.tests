@@ -34,6 +34,7 @@ test refusal {
   "huge-size.txt"       => "line 1: a size is a whole number from 1 to 2147483647"
   "fraction.txt"        => "line 1: a size is a whole number from 1 to 2147483647"
   "negative-number.txt" => "line 1: a catalog number is a whole number from 0 to 2147483647"
+  "cr-line-ends.txt"    => "line 1: a line has to end in LF or CR LF"
   "repeated-number.txt" => "two cutouts have the number 7"
 }
 
