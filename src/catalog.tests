@@ -48,5 +48,5 @@ fn checksum(name: Str) -> u64 { open(name).at_least(1, 1).catalog_checksum }
 
 test "the checksum follows the cutouts, and not how they're written" {
   expect checksum("tidy.txt") == checksum("untidy.txt")
-  expect checksum("tidy.txt") != checksum("tidy-but-square.txt")
+  expect checksum("tidy.txt") != checksum("tidy-but-{each("square", "shorter", "wider")}.txt")
 }

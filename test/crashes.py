@@ -14,18 +14,18 @@ KIT = "name,length,width\n" + "".join(
 )
 
 
-def start():
+def start(catalog=CATALOG):
     """Starts the program, and returns once it has loaded the catalog and is waiting for its kit."""
-    Path("catalog").write_text(CATALOG)
+    Path("catalog").write_text(catalog)
     with open("out", "w") as out, open("err", "w") as err:
         program = subprocess.Popen([PROGRAM, "catalog", "kit"], stdout=out, stderr=err)
     return program, open("kit", "w")  # This is a named pipe, so opening it waits for the reader.
 
 
-def finish(program, kit, crashes_meanwhile=0):
+def finish(program, kit, crashes_meanwhile=0, parts=KIT):
     """Sends the kit, and returns the program's exit code, its output and its errors."""
     with kit:
-        kit.write(KIT)
+        kit.write(parts)
     for _ in range(crashes_meanwhile):
         time.sleep(0.1)
         crash_library(program)
@@ -85,3 +85,47 @@ assert crash_library(program)
 code, sheet, errors = finish(program, kit)
 assert (code, sheet) == (1, ""), errors
 assert errors.endswith("its file has changed since it was loaded, so there's no sheet\n"), errors
+
+
+def reload_as(before, after):
+    """Loads one list of cutouts, and has the library find another when it's reloaded."""
+
+    def text(cutouts):
+        return "".join(" ".join(map(str, cutout)) + "\n" for cutout in cutouts)
+
+    program, kit = start(text(before))
+    Path("catalog").write_text(text(after))
+    assert crash_library(program)
+    return finish(program, kit, parts="name,length,width\npliers,1000,400\n")
+
+
+def edits(cutouts):
+    """Yields each catalog that's one small edit away, down to one bit of a number or a size."""
+    for at, cutout in enumerate(cutouts):
+        number, kind, *sizes = cutout
+        others = cutouts[:at] + cutouts[at + 1 :]
+        yield others
+        for field in [0, *range(2, len(cutout))]:
+            for bit in range(31):
+                yield others + [(*cutout[:field], cutout[field] ^ 1 << bit, *cutout[field + 1 :])]
+        if kind == "circle":
+            yield others + [(number, "rectangle", *sizes, *sizes)]
+        else:
+            yield others + [(number, kind, *reversed(sizes))]
+
+    # Two cutouts trade numbers.
+    first, second, *rest = cutouts
+    yield [(second[0], *first[1:]), (first[0], *second[1:]), *rest]
+
+
+# Any edit to a cutout is noticed, even to one that the part doesn't get.
+CUTOUTS = [(101, "rectangle", 1060, 460), (202, "circle", 560)]
+for edited in edits(CUTOUTS):
+    code, sheet, errors = reload_as(CUTOUTS, edited)
+    assert (code, sheet) == (1, ""), edited
+    assert errors.endswith("its file has changed since it was loaded, so there's no sheet\n"), errors
+
+# The same cutouts in another order are still the same catalog.
+code, sheet, errors = reload_as(CUTOUTS, [*reversed(CUTOUTS), ("# Reordered.",)])
+assert code == 0, errors
+assert "pliers  100.0 x 40.0     0     101  rectangle 106.0 x 46.0\n" in sheet, sheet

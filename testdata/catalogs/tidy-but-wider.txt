@@ -1,0 +1,2 @@
+0 circle 7
+9 rectangle 2147483647 2
