@@ -1,6 +1,6 @@
 // Fits a whole kit, by asking the catalog for each part's cutouts.
 import tasks
-import ./catalog { Catalog, Listing }
+import ./catalog { Catalog, Catalogs, Listing }
 import ./cutouts { Cutout, Length }
 import ./fit { Fitting, Part }
 
@@ -49,6 +49,16 @@ fn Fitter.cutouts_for(self, part: Part) -> List<Cutout> {
 // The library's call panics if it crashes, if it can't reload the catalog, or if it lists a cutout
 // that's too small. None of those is an answer, so none may leave a part listed as too large.
 fn ask(catalog: Catalog, length: Length, width: Length) -> Listing {
+  // The answer is the library's own, to this very question.
+  claim if succeeds {
+    Catalogs.at_least(length: length, width: width) returned result
+  }
+
+  // This rests on the port's guarded claim.
+  claim if succeeds {
+    every cutout in result.cutouts { cutout.shape.is_at_least(length, width) }
+  }
+
   for _ in 0..max_tries {
     return tasks.isolated(() => catalog.at_least(length, width)) catch _ { continue }
   }

@@ -1,6 +1,7 @@
 import grants
 import sim
 import ./catalog { Catalogs }
+import ./cutouts { Shape }
 
 fn sample_catalog() -> Catalog { Catalog.open(grants.readable("testdata/catalog.txt")) }
 
@@ -52,6 +53,47 @@ test "a library that keeps crashing is an error, and not a part that's too large
   with Catalogs = Crashing { crashes: 100 } {
     expect fitter.fit_kit(sample_kit()) fails :keeps_failing
   }
+}
+
+// Stands in for a library that gives this many wrong answers before each right one. A wrong answer
+// ends with a cutout that's too small, and has lost the cutouts that fit.
+type Careless { mistakes: Int, shortfall: Shortfall }
+type Shortfall = too_short | too_narrow | small_circle
+
+Careless is Catalogs {
+  forward open
+
+  fn at_least(self, catalog: Catalog, length: Length, width: Length) -> Listing {
+    listing = Catalogs.at_least(catalog, length, width)
+    if Catalogs.at_least.calls.size % (@mistakes + 1) == 0 { return listing }
+    too_small: Shape = match @shortfall {
+      :too_short => :rectangle(length - 1, width)
+      :too_narrow => :rectangle(length, width - 1)
+      :small_circle => :circle(max(length, width) - 1)
+    }
+
+    cutouts = [Cutout { number: 1, shape: :circle(9000) }, Cutout { number: 2, shape: too_small }]
+    Listing { ..listing, cutouts }
+  }
+}
+
+test "an answer with a cutout that's too small is thrown away, and the question is asked again" {
+  sim.allow_panics(20)
+  fitter = Fitter.new(sample_catalog())
+  with Catalogs = Careless { mistakes: each(1, 4), shortfall: each(Shortfall.all) } {
+    expect fitter.fit_kit(sample_kit()).map(fitting => fitting.placement?.cutout.number)
+      == [101, 102]
+  }
+}
+
+test "five answers with a cutout that's too small use up a question's tries" {
+  sim.allow_panics(5)
+  fitter = Fitter.new(sample_catalog())
+  with Catalogs = Careless { mistakes: 100, shortfall: each(Shortfall.all) } {
+    expect fitter.fit_kit(sample_kit()) fails :keeps_failing
+  }
+
+  expect Catalogs.at_least.calls.size == 1 + 5  // The first call was for the checksum.
 }
 
 test "a kit isn't fitted from two different catalogs" {
