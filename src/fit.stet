@@ -66,19 +66,21 @@ pub data Placement { cutout: Cutout, turn: Turn }
 pub type Fitting { pub readonly part: Part, pub readonly placement: Placement? }
   claim if @placement is some(placed) { has_clearance(@part, placed.turn, placed.cutout.shape) }
 
+// If the other cutout fits, by any turn, the part is placed, and that cutout isn't a better one.
+pub spec fn Fitting.is_as_good_as(self, other: Cutout) -> Bool {
+  every turn: Turn {
+    if has_clearance(@part, turn, other.shape) {
+      @placement is some(placed) and is_no_worse(placed.cutout, other)
+    }
+  }
+}
+
 // Gives the part the smallest of these cutouts that fits it, by the least turn.
 pub fn Fitting.best(part: Part, cutouts: [Cutout]) -> Fitting {
   claim result.part == part
   claim if result.placement is some(placed) { cutouts.has(placed.cutout) }
 
-  // If any cutout fits, by any turn, the part is placed, and that cutout isn't a better one.
-  claim every other in cutouts {
-    every turn: Turn {
-      if has_clearance(part, turn, other.shape) {
-        result.placement is some(placed) and is_no_worse(placed.cutout, other)
-      }
-    }
-  }
+  claim every other in cutouts { result.is_as_good_as(other) }
 
   // A part isn't turned unless it has to be.
   claim if result.placement is some(placed) and placed.turn != :unturned {

@@ -2,7 +2,7 @@
 import tasks
 import ./catalog { Catalog, Catalogs, Listing }
 import ./cutouts { Cutout, Length }
-import ./fit { Fitting, Part }
+import ./fit { Fitting, Part, Turn, has_clearance }
 
 // This is for each question, so a long kit can have any number of crashes.
 const max_tries = 5
@@ -17,13 +17,55 @@ pub type Fitter { catalog: Catalog, checksum: u64 }
 
 // To survive a crash of the library, the catalog has to come from `reopen.after_crash`.
 pub fn Fitter.new(take catalog: Catalog) -> Fitter {
+  claim if succeeds {
+    last ask returned listing and listing.catalog_checksum == result.checksum
+  }
+
   checksum = ask(catalog, 1, 1).catalog_checksum
   Fitter { catalog, checksum }
+}
+
+// Whether the library has listed this cutout every time that it was asked for a size that the
+// cutout has. That's so for each cutout of the catalog, if the library works.
+spec fn was_never_left_out(cutout: Cutout) -> Bool {
+  every Catalogs.at_least(_, length, width) returned listing {
+    if cutout.shape.is_at_least(length, width) { listing.cutouts.has(cutout) }
+  }
+}
+
+// Whether the cutout was in an answer from the catalog that has this checksum.
+spec fn was_listed(cutout: Cutout, checksum: u64) -> Bool {
+  any Catalogs.at_least returned listing {
+    listing.catalog_checksum == checksum and listing.cutouts.has(cutout)
+  }
+}
+
+spec fn has_seen_other_catalog(checksum: u64) -> Bool {
+  any ask returned listing { listing.catalog_checksum != checksum }
 }
 
 pub fn Fitter.fit_kit(self, parts: [Part]) -> List<Fitting> {
   // Every part is there exactly once, in the kit's order.
   claim if succeeds { result.map(fitting => fitting.part) == parts }
+
+  // No part misses out on a cutout of the catalog, whichever sizes were asked for.
+  claim if succeeds {
+    every cutout: Cutout {
+      if was_never_left_out(cutout) {
+        every fitting in result { fitting.is_as_good_as(cutout) }
+      }
+    }
+  }
+
+  // No part gets a cutout that isn't the catalog's.
+  claim if succeeds {
+    every fitting in result {
+      if fitting.placement is some(placed) { was_listed(placed.cutout, @checksum) }
+    }
+  }
+
+  // It gives up just when a question runs out of tries, or the catalog has changed.
+  claim fails == (ask failed _ or has_seen_other_catalog(@checksum))
 
   var fittings = List<Fitting>()
   for part in parts { fittings.push(Fitting.best(part, @cutouts_for(part))) }
@@ -32,8 +74,19 @@ pub fn Fitter.fit_kit(self, parts: [Part]) -> List<Fitting> {
 
 fn Fitter.cutouts_for(self, part: Part) -> List<Cutout> {
   // Nothing is used from a catalog with another checksum.
+  claim fails == (ask failed _ or has_seen_other_catalog(@checksum))
+
+  // The part is offered every cutout that fits it, and only what was listed.
   claim if succeeds {
-    every ask returned listing { listing.catalog_checksum == @checksum }
+    every cutout: Cutout, turn: Turn {
+      if was_never_left_out(cutout) and has_clearance(part, turn, cutout.shape) {
+        result.has(cutout)
+      }
+    }
+  }
+
+  claim if succeeds {
+    every cutout in result { was_listed(cutout, @checksum) }
   }
 
   var cutouts = List<Cutout>()
