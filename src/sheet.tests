@@ -1,4 +1,5 @@
 import ./cutouts { Cutout }
+import ./fit { Part }
 
 fn fitting(name: Str, length: Length, width: Length) -> Fitting {
   Fitting.best(Part { name, length, width }, [
@@ -29,4 +30,34 @@ test "a section with no parts has no headings" {
 test "a name can't add a line to the sheet, or control the terminal" {
   lines = format([fitting("a\nb\x1b", 5000, 10)]).lines().map(line => "{line}")
   expect lines[4..] == ["a\u{fffd}b\u{fffd}  500.0 x 1.0"]
+}
+
+// The proofs stop at the rows that `unicode.format_table` is given, so this reads its lines.
+test "whatever its name, a part has one line, which ends with its own cells" (
+  parts: List<(Text, Bool)>,
+) {
+  var fittings = List<Fitting>(), placed = List<Text>(), too_large = List<Text>()
+  for index, (name, fits) in parts {
+    width = index % 300 + 1
+    fittings.push(fitting(name, if fits { 1000 } else { 5000 }, width))
+    width_mm = (F64(width) / 10.0).to_fixed(1)
+    if fits {
+      placed.push("100.0 x {width_mm} 90 7 rectangle 46.5 x 106.0")
+    } else {
+      too_large.push("500.0 x {width_mm}")
+    }
+  }
+
+  sheet = format(fittings)
+  (top, some(bottom)) = sheet.cut_text("\n\n") else panic("the sheet has no second section")
+  expect_rows(top, placed)
+  expect_rows(bottom, too_large)
+}
+
+fn expect_rows(section_text: Str, endings: [Text]) {
+  lines = section_text.lines()
+  expect lines.size == if endings.is_empty() { 1 } else { 2 + endings.size }
+  for index, ending in endings {
+    expect lines[2 + index].words().list().join(" ").ends_with(ending)
+  }
 }
