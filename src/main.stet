@@ -24,11 +24,29 @@ Options is cli.Cli { catalog as "CATALOG", kit as "KIT" }
 type Failure = catalog_lost(Text) | bad_input(Text) | output_lost(Text)
 
 fn read_kit(file: cli.File) -> List<Part> {
+  // These are all the parts that were found in the file's text.
+  claim if succeeds {
+    any io.read_text(path) returned text { path == file.path() and kit.parse(text) returned result }
+  }
+
   text = io.read_text(file.path()) catch e { fail Failure.bad_input(e.unquoted()) }
   kit.parse(text) catch e { fail Failure.bad_input("{file.text()}: {e}") }
 }
 
 fn run(options: Options) {
+  // What's printed is the sheet for the kit that was read, once, and nothing else.
+  claim if succeeds {
+    any read_kit(file) returned parts {
+      any Fitter.fit_kit(_, given) returned fittings {
+        file == options.kit and given == parts and io.printed() == sheet.format(fittings)
+      }
+    }
+  }
+
+  // If the kit can't be fitted, no part of a sheet is printed.
+  claim before io.with_stdout { Fitter.fit_kit returned _ }
+  claim never uses Stdout except [io.with_stdout]
+
   catalog = reopen.after_crash(
     () => Catalog.open(grants.readable(options.catalog.path()))
   ) catch e {
@@ -49,6 +67,10 @@ fn report(exit_code: u8, message: Str) -> u8 {
 }
 
 fn main() -> u8 {
+  // A run that goes wrong never passes for one that went well.
+  claim if run failed _ { result != 0 }
+  claim never uses Stdout except [run, cli.read, cli.report]  // Those two print the help.
+
   options = cli.read<Options>("foamfit") catch e { return cli.report(e) }
   run(options) catch failure {
     return match failure {
