@@ -50,21 +50,22 @@ def expected_sheet(catalog, kit):
     ]
 
 
-def check(seed, cutout_count, part_count):
+def check(seed, cutout_count, part_count, step=20, numbers=range(10_000)):
     rng = random.Random(seed)
 
     # Round sizes make many ties, and many parts that fit or miss by a tenth of a millimetre.
     def cutout_size():
-        return 20 * rng.randint(1, 16)
+        return step * rng.randint(1, 16)
 
     def part_size():
-        return cutout_size() + rng.choice([-1, 0, 0, 1])
+        # Its clearance brings it up to a round size.
+        return cutout_size() - 60 % step + rng.choice([-1, 0, 0, 1])
 
     catalog = {
         number: ("circle", cutout_size())
         if rng.random() < 0.3
         else ("rectangle", cutout_size(), cutout_size())
-        for number in rng.sample(range(10_000), cutout_count)
+        for number in rng.sample(numbers, cutout_count)
     }
     kit = [(f"part{index}", part_size(), part_size()) for index in range(part_count)]
 
@@ -83,3 +84,7 @@ for seed in range(100):
     check(seed, cutout_count=seed, part_count=100)
 check(seed=100, cutout_count=5000, part_count=200)
 check(seed=101, cutout_count=10, part_count=100_000)
+
+# Sizes and catalog numbers of up to 31 bits, which have to survive the C library and its glue.
+for seed in range(102, 112):
+    check(seed, cutout_count=60, part_count=200, step=2**27 - 1, numbers=range(2**31))
