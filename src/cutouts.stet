@@ -53,10 +53,6 @@ pub proof fn scaled_areas_keep_their_order(a: Shape, b: Shape) {
   // No circle has a rectangle's area, so those digits always settle which is smaller.
   claim if a is :circle(_) and b is :rectangle(_, _) { is_smaller(a, b) or is_smaller(b, a) }
 
-  if a is :circle(diameter) and b is :rectangle(length, width) {
-    fraction_acts_as_pi(length * width, diameter)
-  }
-
   if a is :rectangle(length, width) and b is :circle(diameter) {
     fraction_acts_as_pi(length * width, diameter)
   }
@@ -75,10 +71,7 @@ proof fn fraction_acts_as_pi(area: Int, diameter: Length) {
       and square * (pi_digits() + 1) < 4 * area * 10.power(45)
   }
 
-  prove 10.power(45) == 1_000_000_000_000_000 * 1_000_000_000_000_000 * 1_000_000_000_000_000
-  prove 1 <= square <= 2_147_483_647 * 2_147_483_647
-
-  // A tie would need a square that's 4 * pi_denominator, which falls between two squares.
+  // A tie would need a square that's 4 * pi_denominator.
   if 4 * area * pi_denominator == square * pi_numerator {
     // The fraction is in its lowest terms, as these factors from Euclid's algorithm show.
     spec times = 4 * area * 705_591_851_959_325_867 - square * 2_216_682_178_548_235_102
@@ -87,6 +80,7 @@ proof fn fraction_acts_as_pi(area: Int, diameter: Length) {
     numerator_is_odd(area, times)
   }
 
+  // That falls between this number's square and the next one's.
   prove square != 4 * pi_denominator by { cases diameter <= 1_835_721_751 }
 }
 
