@@ -42,16 +42,29 @@ In both, a size is a whole number of tenths of a millimetre, from 1 to 2,147,483
 - A placed part has at least 3 mm of clearance on each side, at the turn that it's given. It can
   slide 3 mm toward any side and stay in its cutout.
 - A turn is 0, 90, 180 or 270 degrees, and a part is only turned if its cutout needs that.
-- Of the cutouts that it's offered, a part gets the smallest that fits, with ties going to the lower
-  number. It's only too large if none of them fits by any turn. How a circle's area compares with a
-  rectangle's is only tested.
-- Every cutout that could fit a part is at least one of the sizes worked out to ask the catalog for.
-- A fitted kit has each of its parts exactly once, in order.
-- A kit is only fitted if every answer from the library had the catalog's first checksum.
+- Each part of a kit gets the catalog's smallest cutout that fits, with ties going to the lower
+  number, and it's only too large if none fits by any turn. That holds as long as the library
+  leaves no cutout out of a list, which is only tested. A part only gets a cutout that was listed.
+- Any two shapes compare as their true areas do, even a circle and a rectangle. The proof takes
+  pi's first 45 decimal places as given.
+- A kit is fitted unless a question to the library runs out of tries, or an answer's checksum
+  isn't the first answer's. In those cases nothing is printed, and the exit code isn't 0.
+- Each part that was read from the kit has exactly one row, in the kit's order: under Placed with
+  its own size, turn and cutout, or under Too large if it has no cutout. Each title counts its rows.
+  This stops at the rows' cells, and laying those out in lines and columns is only tested.
+- A run that succeeds has printed that sheet once, and nothing else, on standard output.
 
-**Checked on every call:** each cutout that the library lists is at least the size asked for.
+**Checked on every call,** in a release: each cutout that the library lists is at least the size
+asked for, and each size is in range. An answer that isn't counts as a failed try.
 
-**Only tested:** the C library, including its checksum and that it leaves no cutout out of a list;
-offering a part all that was listed; reading the kit; printing the sheet; and carrying on after a
-crash. The tests kill the real library in the middle of a long kit, and compare whole sheets with a
-separate model, for kits of up to 100,000 parts.
+**Only tested:**
+- The C library: reading the catalog, listing all of its cutouts of a size and no others, and that
+  its checksum changes with any cutout's number, shape or size. The checksum has 64 bits, and is
+  meant to catch an edit, not a forgery.
+- Reading the kit's CSV text into parts.
+- Laying out the table, so that a part takes one line whatever its name.
+- Carrying on after a crash, the five tries, and which exit code each error gets.
+
+The tests kill the real library in the middle of a long kit, and after edits to the catalog as small
+as one bit of a size. They also compare whole sheets with a separate model, for kits of up to
+100,000 parts and for sizes of up to 31 bits.
