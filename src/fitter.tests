@@ -104,3 +104,22 @@ test "a kit isn't fitted from two different catalogs" {
   Catalogs.at_least.answer_next(Listing { cutouts: [], catalog_checksum: 2 })
   expect Fitter.new(sample_catalog()).fit_kit(sample_kit()) fails :catalog_changed
 }
+
+// Stands in for a library that crashes after this many answers, and finds its file emptied.
+type Emptied { answers: Int }
+
+Emptied is Catalogs {
+  forward open
+
+  fn at_least(self, catalog: Catalog, length: Length, width: Length) -> Listing {
+    if Catalogs.at_least.calls.size < @answers { return Catalogs.at_least(catalog, length, width) }
+    reloaded = Catalog.open(grants.readable("testdata/catalogs/empty.txt")) catch e { panic("{e}") }
+    reloaded.at_least(length, width)
+  }
+}
+
+test "a kit is only fitted from the catalog that was loaded, however soon that's lost" {
+  with Catalogs = Emptied { answers: each(0..4) } {
+    expect Fitter.new(sample_catalog()).fit_kit(sample_kit()) fails :catalog_changed
+  }
+}
