@@ -4,6 +4,15 @@
 #include "cutcat.h"
 #include "stet.h"
 
+static StetOutcome catalog_checksum_of(Text file, StetOutcome ok(uint64_t result)) {
+  char error[CUTCAT_ERROR_SIZE];
+  cutcat *catalog = cutcat_load(file.data, error);
+  if (!catalog) return stet_fail("%s", error);
+  uint64_t checksum = cutcat_checksum(catalog);
+  cutcat_free(catalog);
+  return ok(checksum);
+}
+
 static StetOutcome catalog_Catalog_open(Text file, StetOutcome ok(Catalog *result)) {
   char error[CUTCAT_ERROR_SIZE];
   cutcat *catalog = cutcat_load(file.data, error);

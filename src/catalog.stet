@@ -10,6 +10,9 @@ pub foreign type Catalog
 pub data Listing { cutouts: List<Cutout>, catalog_checksum: u64 }
 
 pub port Catalogs {
+  // Loads the catalog just for its checksum. This takes no handle, so no reload can come between.
+  checksum_of(file: grants.Readable) readonly -> u64 fails glue.LibraryError
+
   Catalog.open(file: grants.Readable) -> Catalog fails glue.LibraryError
 
   // Lists the cutouts that are at least this size as they lie, in order of catalog number.

@@ -50,3 +50,8 @@ test "the checksum follows the cutouts, and not how they're written" {
   expect checksum("tidy.txt") == checksum("untidy.txt")
   expect checksum("tidy.txt") != checksum("tidy-but-{each("square", "shorter", "wider")}.txt")
 }
+
+test "a file has the checksum that its answers carry" {
+  name = each("tidy.txt", "tidy-but-wider.txt", "empty.txt")
+  expect Catalogs.checksum_of(grants.readable("testdata/catalogs/{name}")) == checksum(name)
+}

@@ -40,7 +40,7 @@ spec fn was_listed(cutout: Cutout, checksum: u64) -> Bool {
   }
 }
 
-spec fn has_seen_other_catalog(checksum: u64) -> Bool {
+pub spec fn has_seen_other_catalog(checksum: u64) -> Bool {
   any ask returned listing { listing.catalog_checksum != checksum }
 }
 

@@ -22,7 +22,7 @@ test "a kit is fitted as if each part had tried the whole catalog" (sizes: List<
 type Crashing { crashes: Int }
 
 Crashing is Catalogs {
-  forward open
+  forward checksum_of, open
 
   fn at_least(self, catalog: Catalog, length: Length, width: Length) -> Listing {
     listing = Catalogs.at_least(catalog, length, width)  // Only calls that are passed on count.
@@ -61,7 +61,7 @@ type Careless { mistakes: Int, shortfall: Shortfall }
 type Shortfall = too_short | too_narrow | small_circle
 
 Careless is Catalogs {
-  forward open
+  forward checksum_of, open
 
   fn at_least(self, catalog: Catalog, length: Length, width: Length) -> Listing {
     listing = Catalogs.at_least(catalog, length, width)
@@ -109,7 +109,7 @@ test "a kit isn't fitted from two different catalogs" {
 type Emptied { answers: Int }
 
 Emptied is Catalogs {
-  forward open
+  forward checksum_of, open
 
   fn at_least(self, catalog: Catalog, length: Length, width: Length) -> Listing {
     if Catalogs.at_least.calls.size < @answers { return Catalogs.at_least(catalog, length, width) }

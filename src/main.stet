@@ -6,7 +6,7 @@ import grants
 import io
 import reopen
 import system
-import ./catalog { Catalog }
+import ./catalog { Catalog, Catalogs }
 import ./fit { Part }
 import ./fitter { Fitter }
 import ./kit
@@ -41,6 +41,12 @@ fn run(options: Options) {
         file == options.kit and given == parts and io.printed() == sheet.format(fittings)
       }
     }
+  }
+
+  // Every answer that went into it is from the catalog as it was before any reload.
+  claim before Catalogs.checksum_of { Catalogs.open never called }
+  claim if succeeds {
+    any Catalogs.checksum_of returned checksum { not fitter.has_seen_other_catalog(checksum) }
   }
 
   // If the kit can't be fitted, no part of a sheet is printed.
