@@ -8,9 +8,8 @@
   plus 6 mm.
 - **Can a cutout be used twice?** Yes. It's a shape to cut, so any number of parts may get it.
 - **What if the catalog's file has changed when it's reloaded after a crash?** It's no longer "the
-  same catalog", so the command stops and prints no sheet. What it's compared with is the catalog of
-  the library's first answer, which is asked for straight after loading. If an edit and a crash both
-  come before that answer, the whole sheet is from the edited catalog.
+  same catalog", so the command stops and prints no sheet. The file is read twice at the start,
+  first for its checksum, so an edit between those two stops the command too.
 
 ## Rules that must always hold
 1. Every placed part has at least 3 mm of clearance on each side, turned as the sheet says.

@@ -48,7 +48,8 @@ In both, a size is a whole number of tenths of a millimetre, from 1 to 2,147,483
 - Any two shapes compare as their true areas do, even a circle and a rectangle. The proof takes
   pi's first 45 decimal places as given.
 - A kit is fitted unless a question to the library runs out of tries, or an answer's checksum
-  isn't the first answer's. In those cases nothing is printed, and the exit code isn't 0.
+  isn't the one that the catalog had at the start. In those cases nothing is printed, and the exit
+  code isn't 0.
 - Each part that was read from the kit has exactly one row, in the kit's order: under Placed with
   its own size, turn and cutout, or under Too large if it has no cutout. Each title counts its rows.
   This stops at the rows' cells, and laying those out in lines and columns is only tested.

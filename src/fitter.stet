@@ -1,4 +1,5 @@
 // Fits a whole kit, by asking the catalog for each part's cutouts.
+import grants
 import tasks
 import ./catalog { Catalog, Catalogs, Listing }
 import ./cutouts { Cutout, Length }
@@ -9,20 +10,20 @@ const max_tries = 5
 
 pub table Problem | message: Str {
   keeps_failing   | "the catalog library keeps failing"
-  catalog_changed | "the catalog library crashed, and its file has changed since it was loaded"
+  catalog_changed | "the catalog can't be reloaded, because its file has changed since it was loaded"
 }
 
 // An open catalog, and the checksum that it had when it was first loaded.
 pub type Fitter { catalog: Catalog, checksum: u64 }
 
-// To survive a crash of the library, the catalog has to come from `reopen.after_crash`.
-pub fn Fitter.new(take catalog: Catalog) -> Fitter {
-  claim if succeeds {
-    last ask returned listing and listing.catalog_checksum == result.checksum
-  }
+// To survive a crash of the library, call this inside `reopen.after_crash`.
+pub fn Fitter.open(file: grants.Readable) -> Fitter {
+  // The checksum comes first, since even a handle's first answer may be from a reload.
+  claim before Catalogs.checksum_of { Catalogs.open never called }
+  claim if succeeds { Catalogs.checksum_of returned result.checksum }
 
-  checksum = ask(catalog, 1, 1).catalog_checksum
-  Fitter { catalog, checksum }
+  checksum = Catalogs.checksum_of(file)
+  Fitter { catalog: Catalog.open(file), checksum }
 }
 
 // Whether the library has listed this cutout every time that it was asked for a size that the

@@ -1,19 +1,16 @@
-import grants
 import sim
 import ./catalog { Catalogs }
 import ./cutouts { Shape }
 
-fn sample_catalog() -> Catalog { Catalog.open(grants.readable("testdata/catalog.txt")) }
+fn sample_fitter() -> Fitter { Fitter.open(grants.readable("testdata/catalog.txt")) }
 
 // Parts of about the sizes that the sample catalog has.
 type Side = Int where 1 <= it <= 2700
 
 test "a kit is fitted as if each part had tried the whole catalog" (sizes: List<(Side, Side)>) {
-  every_cutout = sample_catalog().at_least(1, 1).cutouts
+  every_cutout = sample_fitter().catalog.at_least(1, 1).cutouts
   parts = sizes.map(size => Part { name: "part", length: size.0, width: size.1 })
-  expect Fitter.new(sample_catalog())
-      .fit_kit(parts)
-      .map(fitting => (fitting.part, fitting.placement))
+  expect sample_fitter().fit_kit(parts).map(fitting => (fitting.part, fitting.placement))
     == parts.map(part => (part, Fitting.best(part, every_cutout).placement))
 }
 
@@ -41,7 +38,7 @@ fn sample_kit() -> List<Part> {
 test "crashes don't change what each part gets" {
   sim.allow_panics(20)
   with Catalogs = Crashing { crashes: each(1, 4) } {
-    fitter = Fitter.new(sample_catalog())
+    fitter = sample_fitter()
     expect fitter.fit_kit(sample_kit()).map(fitting => fitting.placement?.cutout.number)
       == [101, 102]
   }
@@ -49,7 +46,7 @@ test "crashes don't change what each part gets" {
 
 test "a library that keeps crashing is an error, and not a part that's too large" {
   sim.allow_panics(5)
-  fitter = Fitter.new(sample_catalog())
+  fitter = sample_fitter()
   with Catalogs = Crashing { crashes: 100 } {
     expect fitter.fit_kit(sample_kit()) fails :keeps_failing
   }
@@ -79,7 +76,7 @@ Careless is Catalogs {
 
 test "an answer with a cutout that's too small is thrown away, and the question is asked again" {
   sim.allow_panics(20)
-  fitter = Fitter.new(sample_catalog())
+  fitter = sample_fitter()
   with Catalogs = Careless { mistakes: each(1, 4), shortfall: each(Shortfall.all) } {
     expect fitter.fit_kit(sample_kit()).map(fitting => fitting.placement?.cutout.number)
       == [101, 102]
@@ -88,21 +85,22 @@ test "an answer with a cutout that's too small is thrown away, and the question 
 
 test "five answers with a cutout that's too small use up a question's tries" {
   sim.allow_panics(5)
-  fitter = Fitter.new(sample_catalog())
+  fitter = sample_fitter()
   with Catalogs = Careless { mistakes: 100, shortfall: each(Shortfall.all) } {
     expect fitter.fit_kit(sample_kit()) fails :keeps_failing
   }
 
-  expect Catalogs.at_least.calls.size == 1 + 5  // The first call was for the checksum.
+  expect Catalogs.at_least.calls.size == 5
 }
 
 test "a kit isn't fitted from two different catalogs" {
-  for _ in 0..each(1..=4) {
-    Catalogs.at_least.answer_next(Listing { cutouts: [], catalog_checksum: 1 })
+  fitter = sample_fitter()
+  for _ in 0..each(0..4) {
+    Catalogs.at_least.answer_next(Listing { cutouts: [], catalog_checksum: fitter.checksum })
   }
 
-  Catalogs.at_least.answer_next(Listing { cutouts: [], catalog_checksum: 2 })
-  expect Fitter.new(sample_catalog()).fit_kit(sample_kit()) fails :catalog_changed
+  Catalogs.at_least.answer_next(Listing { cutouts: [], catalog_checksum: fitter.checksum ^ 1 })
+  expect fitter.fit_kit(sample_kit()) fails :catalog_changed
 }
 
 // Stands in for a library that crashes after this many answers, and finds its file emptied.
@@ -120,6 +118,6 @@ Emptied is Catalogs {
 
 test "a kit is only fitted from the catalog that was loaded, however soon that's lost" {
   with Catalogs = Emptied { answers: each(0..4) } {
-    expect Fitter.new(sample_catalog()).fit_kit(sample_kit()) fails :catalog_changed
+    expect sample_fitter().fit_kit(sample_kit()) fails :catalog_changed
   }
 }

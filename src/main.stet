@@ -6,7 +6,7 @@ import grants
 import io
 import reopen
 import system
-import ./catalog { Catalog, Catalogs }
+import ./catalog { Catalogs }
 import ./fit { Part }
 import ./fitter { Fitter }
 import ./kit
@@ -53,13 +53,13 @@ fn run(options: Options) {
   claim before io.with_stdout { Fitter.fit_kit returned _ }
   claim never uses Stdout except [io.with_stdout]
 
-  catalog = reopen.after_crash(
-    () => Catalog.open(grants.readable(options.catalog.path()))
+  kit_fitter = reopen.after_crash(
+    () => Fitter.open(grants.readable(options.catalog.path()))
   ) catch e {
     fail Failure.bad_input("{options.catalog.text()}: {e.message}")
   }
 
-  fittings = Fitter.new(catalog).fit_kit(read_kit(options.kit)) catch fitter.Problem(problem) {
+  fittings = kit_fitter.fit_kit(read_kit(options.kit)) catch fitter.Problem(problem) {
     fail Failure.catalog_lost("{problem.message}, so there's no sheet")
   }
 
