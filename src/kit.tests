@@ -39,3 +39,23 @@ test refusal {
 test "a kit needs its header" {
   expect parse(each("", "bit,250,20\n")) fails csv.RecordError { .. }
 }
+
+// Spaces, and marks that draw nothing. Each of these leaves a gap on the sheet, or no trace.
+const unseen: Str =
+  " \u{a0}\u{3000}\u{ad}\u{61c}\u{200b}\u{200d}\u{200e}\u{2060}\u{3164}\u{fe0f}\u{feff}"
+
+test "a name is accepted just if some of it can be seen" (before: List<u8>, after: List<u8>) {
+  seen = each("", "a", "7", "-", "é", "鋸", "🔧")
+  name = unseen_text(before) + seen + unseen_text(after)
+  text = "name,length,width\n{name},250,20\n"
+  if seen.is_empty() {
+    expect parse(text) fails csv.RecordError { .. }
+  } else {
+    expect parse(text).map(part => part.name) == [name.trim()]
+  }
+}
+
+fn unseen_text(picks: [u8]) -> Text {
+  chars = unseen.char_list()
+  picks.map(pick => "{chars[Int(pick) % chars.size]}").join("")
+}
