@@ -23,8 +23,8 @@
 ## Other rules
 - A lower number wins a tie even if the part has to be turned for it.
   A half turn never helps, so the sheet only ever says 0 or 90.
-- Each section of the sheet keeps the kit's order. Parts may share a name, but a name can't be blank.
-  A control character in one is printed as U+FFFD.
+- Each section of the sheet keeps the kit's order. Parts may share a name, but a name can't be blank,
+  or have only invisible characters. A control character in one is printed as U+FFFD.
 - An empty catalog is valid, and makes every part too large.
 - In both files, a line ends in LF or CR LF. A file whose lines end in CR alone is refused.
 - Each question to the library gets five tries, so a kit can have any number of crashes in all. An

@@ -5,9 +5,11 @@ import ./cutouts { Length }
 import ./fit { Part }
 
 data Row { name: Name, length: Length, width: Length }
-type Name = Text where not unicode.trim(it).is_empty(), "can't be blank"
+type Name = Text where it.chars.any(c => is_visible(c)), "can't be blank"
 
 Row is csv.Csv
+
+fn is_visible(c: Char) -> Bool { not c.is_space() and not unicode.is_default_ignorable(c) }
 
 pub fn parse(text: Str) -> List<Part> {
   rows = csv.decode<Row>(text, ',', csv.RecordOptions { trim_cells: true })
