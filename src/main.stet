@@ -49,6 +49,11 @@ fn run(options: Options) {
     any Catalogs.checksum_of returned checksum { not fitter.has_seen_other_catalog(checksum) }
   }
 
+  // It only gives up if one of its steps has failed.
+  claim if fails {
+    Fitter.open failed _ or read_kit failed _ or Fitter.fit_kit failed _ or io.with_stdout failed _
+  }
+
   // If the kit can't be fitted, no part of a sheet is printed.
   claim before io.with_stdout { Fitter.fit_kit returned _ }
   claim never uses Stdout except [io.with_stdout]
@@ -76,6 +81,9 @@ fn main() -> u8 {
   // A run that goes wrong never passes for one that went well.
   claim if run failed _ { result != 0 }
   claim never uses Stdout except [run, cli.read, cli.report]  // Those two print the help.
+
+  // Given a valid command line, it exits with 0 just if it has done that job.
+  claim every cli.read<Options> returned options { (result == 0) == (run(options) returned _) }
 
   options = cli.read<Options>("foamfit") catch e { return cli.report(e) }
   run(options) catch failure {
