@@ -10,6 +10,17 @@
 - **What if the catalog's file has changed when it's reloaded after a crash?** It's no longer "the
   same catalog", so the command stops and prints no sheet. The file is read twice at the start,
   first for its checksum, so an edit between those two stops the command too.
+- **Should a kit refuse a size such as `100.0`?** It's read as 100 tenths, though the catalog refuses
+  it. A designer who copies the sheet's millimetres gets a pocket for a part a tenth of the size.
+  Refusing it would also refuse exports that write whole numbers that way.
+- **Should a kit refuse a cell that spans lines?** It's valid CSV, as for a long note, so it's
+  accepted. But a ditto mark (`"`) in the notes of two rows makes one such cell, and the parts after
+  the first mark, up to the second, are left off the sheet with no warning.
+- **Should a quantity column count?** It's ignored, so a row with a quantity of 3 gets one pocket.
+- **Should a file that may be cut short be refused?** An empty catalog is valid, and makes every
+  part too large. A last line needs no line end, so `1300` that's cut to `13` is read as 13.
+- **Should a library that hangs count as crashed?** A question has no time limit, so the command
+  waits for as long as the library does.
 
 ## Rules that must always hold
 1. Every placed part has at least 3 mm of clearance on each side, turned as the sheet says.
@@ -25,11 +36,10 @@
   A half turn never helps, so the sheet only ever says 0 or 90.
 - Each section of the sheet keeps the kit's order. Parts may share a name, but a name can't be blank,
   or have only invisible characters. A control character in one is printed as U+FFFD.
-- An empty catalog is valid, and makes every part too large.
 - In both files, a line ends in LF or CR LF. A file whose lines end in CR alone is refused.
 - Each question to the library gets five tries, so a kit can have any number of crashes in all. An
   answer with a cutout that's too small counts as a failed try. Crashes are logged on standard error.
-- A crash while the catalog is first being loaded isn't retried, and ends the command with 101.
+- A crash while the catalog is first being loaded isn't retried.
 - The catalog has to be a real file with a UTF-8 name, since the library opens it again by that name.
   A named pipe, a device or /dev/stdin is refused, and the shell's `<(…)` is reported as missing. The
   kit may be a pipe.

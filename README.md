@@ -37,23 +37,25 @@ In both, a size is a whole number of tenths of a millimetre, from 1 to 2,147,483
 | 1 | The library kept failing, or the catalog had changed when it was reloaded. There's no sheet. |
 | 2 | The command line, the catalog or the kit is wrong, or can't be read. There's no sheet. |
 | 3 | The sheet couldn't be written. |
+| 101 | The library crashed while it was first loading the catalog. There's no sheet. |
 
 ## What's proved
 - A placed part has at least 3 mm of clearance on each side, at the turn that it's given. It can
   slide 3 mm toward any side and stay in its cutout.
 - A turn is 0, 90, 180 or 270 degrees, and a part is only turned if its cutout needs that.
 - Each part of a kit gets the catalog's smallest cutout that fits, with ties going to the lower
-  number, and it's only too large if none fits by any turn. That holds as long as the library
-  leaves no cutout out of a list, which is only tested. A part only gets a cutout that was listed.
+  number, and it's only too large if none fits by any turn. That holds as long as the library's lists
+  are true to the catalog's file, which is only tested. A part only gets a cutout that was listed.
 - Any two shapes compare as their true areas do, even a circle and a rectangle. The proof takes
   pi's first 45 decimal places as given.
-- A kit is fitted unless a question to the library runs out of tries, or an answer's checksum
-  isn't the one that the catalog had at the start. In those cases nothing is printed, and the exit
-  code isn't 0.
+- Every list that a sheet rests on has the checksum that the catalog had at the start, before any
+  reload. If one doesn't, or the library gives no answer, nothing is printed and the exit code
+  isn't 0. The command only gives up otherwise if a file is refused or the sheet can't be written.
 - Each part that was read from the kit has exactly one row, in the kit's order: under Placed with
   its own size, turn and cutout, or under Too large if it has no cutout. Each title counts its rows.
   This stops at the rows' cells, and laying those out in lines and columns is only tested.
-- A run that succeeds has printed that sheet once, and nothing else, on standard output.
+- A run that exits with 0 has printed that sheet once, and nothing else, on standard output. `--help`
+  is the exception.
 
 **Checked on every call,** in a release: each cutout that the library lists is at least the size
 asked for, and each size is in range. An answer that isn't counts as a failed try.
@@ -62,9 +64,9 @@ asked for, and each size is in range. An answer that isn't counts as a failed tr
 - The C library: reading the catalog, listing all of its cutouts of a size and no others, and that
   its checksum changes with any cutout's number, shape or size. The checksum has 64 bits, and is
   meant to catch an edit, not a forgery.
-- Reading the kit's CSV text into parts.
+- Giving the library the file that the command line names, and reading the kit's CSV into parts.
 - Laying out the table, so that a part takes one line whatever its name.
-- Carrying on after a crash, the five tries, and which exit code each error gets.
+- Carrying on after a crash, trying each question five times, and which exit code each error gets.
 
 The tests kill the real library in the middle of a long kit, and after edits to the catalog as small
 as one bit of a size. They also compare whole sheets with a separate model, for kits of up to
