@@ -48,3 +48,49 @@ test "a reader that goes away ends the tool with 141" with scenarios {
     expect process.wait_for_exit(1m) == 141
   })
 }
+
+fn expect_result(kit_text: Str, expected: CommandResult) {
+  with_kit(kit_text, () => {
+    expect run_command("testdata/catalogs/sockets.txt kit.csv") == expected
+  })
+}
+
+const line_break = "a cell has a line break in it, but a row has to be one line"
+
+test "ditto marks are refused, since the parts between them would vanish" with scenarios {
+  kit_text = """
+    name,length,width,note
+    ratchet,2000,350,chrome
+    socket 10,180,180,"
+    socket 13,220,220,spare
+    socket 19,260,260,"
+    pliers,1850,550,red
+
+    """
+  expect_result(kit_text, refused("kit.csv: {line_break}, on line 3"))
+}
+
+test "a note of two lines is refused at its first" with scenarios {
+  expect_result(
+    "name,length,width,note\r\nratchet,2000,350,chrome\r\n\r\npliers,1850,550,\"red\r\nhandles\"\r\n",
+    refused("kit.csv: {line_break}, on line 4"),
+  )
+}
+
+test "a cell on one line may have commas, doubled quotes and points" with scenarios {
+  kit_text = "name,length,width,note\n"
+    + "\"ratchet, 1/2\"\"\",2000,350,\"chrome, rev 2.0\"\n"
+    + "socket 5.5,180,180,\"\"\"\"\n"
+    + "socket 13,220,220,\"\"\"\"\n"
+  stdout = """
+    Placed: 3 parts
+    Part           Size (mm)     Turn  Cutout  Shape (mm)
+    ratchet, 1/2"  200.0 x 35.0     0     101  rectangle 250.0 x 50.0
+    socket 5.5     18.0 x 18.0      0     201  circle 32.0
+    socket 13      22.0 x 22.0      0     202  circle 40.0
+
+    Too large: 0 parts
+
+    """
+  expect_result(kit_text, CommandResult { stdout })
+}
