@@ -21,10 +21,12 @@ test "every part that's written is read back, in order" (sizes: List<(Length, Le
   expect parse(text) == parts
 }
 
-fn refusal(row: Str) -> Text {
-  _ = parse("name,length,width\nbit,250,20\n{row}") catch e { return "{e}" }
+fn kit_refusal(text: Str) -> Text {
+  _ = parse(text) catch e { return "{e}" }
   "it was read"
 }
+
+fn refusal(row: Str) -> Text { kit_refusal("name,length,width\nbit,250,20\n{row}") }
 
 test refusal {
   "saw,0,20"          => "length: must be 1 to 2147483647, on line 3"
@@ -58,4 +60,25 @@ test "a name is accepted just if some of it can be seen" (before: List<u8>, afte
 fn unseen_text(picks: [u8]) -> Text {
   chars = unseen.char_list()
   picks.map(pick => "{chars[Int(pick) % chars.size]}").join("")
+}
+
+const line_break = "a cell has a line break in it, but a row has to be one line"
+
+test "a line break in any cell is refused, on the line where that cell starts" {
+  lines = ["", "name,length,width,note", "bit,250,20,spare", "", ",,,", "saw,4200,1300,"]
+  at = each(1, 2, 4, 5)
+  column = each(0..4)
+  ending = each("\n", "\r\n")
+  inside = each("\n", "\r", "\r\n")
+
+  var edited = lines.map(line => "{line}"), cells = lines[at].split(',').map(cell => "{cell}")
+  cells[column] = each("\"{inside}{cells[column]}\"", "\"{cells[column]}{inside}\"")
+  edited[at] = cells.join(",")
+  expect kit_refusal(edited.join(ending)) == "{line_break}, on line {at + 1}"
+}
+
+test "a ditto mark is refused on its own line, whichever quote comes next" {
+  next = each("saw,9,9,\"", "saw,9,\",", "\"saw, fine\",9,9,", "saw 5\" long,9,9,")
+  expect kit_refusal("name,length,width,note\nbit,250,20,\"\nfile,9,9,\n{next}\n")
+    == "{line_break}, on line 2"
 }
