@@ -13,9 +13,6 @@
 - **Should a kit refuse a size such as `100.0`?** It's read as 100 tenths, though the catalog refuses
   it. A designer who copies the sheet's millimetres gets a pocket for a part a tenth of the size.
   Refusing it would also refuse exports that write whole numbers that way.
-- **Should a kit refuse a cell that spans lines?** It's valid CSV, as for a long note, so it's
-  accepted. But a ditto mark (`"`) in the notes of two rows makes one such cell, and the parts after
-  the first mark, up to the second, are left off the sheet with no warning.
 - **Should a quantity column count?** It's ignored, so a row with a quantity of 3 gets one pocket.
 - **Should a file that may be cut short be refused?** An empty catalog is valid, and makes every
   part too large. A last line needs no line end, so `1300` that's cut to `13` is read as 13.
@@ -30,12 +27,14 @@
    large if no cutout fits it.
 5. A crash of the catalog library never changes the sheet. I get the same sheet, or an error and
    none.
+6. A kit with a line break in a cell never gets a sheet.
 
 ## Other rules
 - A lower number wins a tie even if the part has to be turned for it.
   A half turn never helps, so the sheet only ever says 0 or 90.
 - Each section of the sheet keeps the kit's order. Parts may share a name, but a name can't be blank,
-  or have only invisible characters. A control character in one is printed as U+FFFD.
+  or have only invisible characters. A control character in one, other than a line break, is
+  printed as U+FFFD.
 - In both files, a line ends in LF or CR LF. A file whose lines end in CR alone is refused.
 - Each question to the library gets five tries, so a kit can have any number of crashes in all. An
   answer with a cutout that's too small counts as a failed try. Crashes are logged on standard error.

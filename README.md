@@ -30,6 +30,8 @@ In both, a size is a whole number of tenths of a millimetre, from 1 to 2,147,483
   `NUMBER circle DIAMETER`. No two may have the same number, and `#` starts a comment.
 - **The kit** is a CSV file with the headings `name,length,width`, and a row for each part. Other
   columns are ignored, even a quantity, so repeat the row for a second part.
+  - A row is one line. A kit is refused if any cell has a line break in it, even a heading or a
+    note, since a long note can't be told from two ditto marks (`"`) with parts between them.
 
 | Exit code | Meaning |
 |-|-|

@@ -1,5 +1,6 @@
 // Reads a kit list: a CSV file with the columns name, length and width.
 import csv
+import system { no_limit }
 import unicode
 import ./cutouts { Length }
 import ./fit { Part }
@@ -9,15 +10,55 @@ type Name = Text where it.chars.any(c => is_visible(c)), "can't be blank"
 
 Row is csv.Csv
 
+// What's valid CSV, but would give a wrong sheet.
+pub type Mistake = line_break(line: Int)
+
+pub Mistake is Shown {
+  fn text(self) -> Text {
+    match self {
+      :line_break(line) =>
+        "a cell has a line break in it, but a row has to be one line, on line {line}"
+    }
+  }
+}
+
 fn is_visible(c: Char) -> Bool { not c.is_space() and not unicode.is_default_ignorable(c) }
 
 pub fn parse(text: Str) -> List<Part> {
   // No line of the kit is hidden inside another line's cell.
   claim if succeeds { has_no_line_break(cells_of(text)) }
 
+  check_rows_are_lines(text)
   rows = csv.decode<Row>(text, ',', csv.RecordOptions { trim_cells: true })
   rows.map(row => Part { name: row.name, length: row.length, width: row.width })
 }
+
+// Ditto marks in two rows are valid CSV for one long cell, which would swallow the parts between.
+fn check_rows_are_lines(text: Str) {
+  claim succeeds == (is_csv(csv.without_bom(text, true)) and has_no_line_break(cells_of(text)))
+
+  var reader = csv.reader(text, ',')
+  loop {
+    invariant is_csv(csv.without_bom(text, true)) == is_csv(reader.remaining())
+    invariant has_no_line_break(cells_of(text))
+      == has_no_line_break(csv.table_of(reader.remaining(), ','))
+
+    has_row = reader.next() catch e {
+      // A lone ditto mark runs on to the next quote, but it's the mark that has to be mended.
+      if e.line > reader.line { fail Mistake.line_break(reader.line) }
+      fail e
+    }
+
+    if not has_row { return }
+
+    // The first such cell starts on the same line as its row.
+    if reader.row.any(cell => cell.has('\n') or cell.has('\r')) {
+      fail Mistake.line_break(reader.line)
+    }
+  }
+}
+
+spec fn is_csv(text: [u8]) -> Bool { csv.is_table(text, ',', no_limit) }
 
 // Each row's cells as CSV defines them, with the headings first.
 spec fn cells_of(text: Str) -> List<List<List<u8>>> {
