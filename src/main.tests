@@ -94,3 +94,19 @@ test "a cell on one line may have commas, doubled quotes and points" with scenar
     """
   expect_result(kit_text, CommandResult { stdout })
 }
+
+const point = "has a decimal point, but a size is a whole number of tenths of a millimetre"
+
+test "millimetres are refused, and not taken for tenths" with scenarios {
+  expect_result(
+    "name,length,width\npliers,185.0,55.0\n",
+    refused("kit.csv: length: {point}, on line 2"),
+  )
+}
+
+test "the message names the column that has the point" with scenarios {
+  expect_result(
+    "name,length,width\nratchet,2000,350\npliers,1850,550.00\n",
+    refused("kit.csv: width: {point}, on line 3"),
+  )
+}
