@@ -28,6 +28,11 @@ pub fn parse(text: Str) -> List<Part> {
   // No line of the kit is hidden inside another line's cell.
   claim if succeeds { has_no_line_break(cells_of(text)) }
 
+  // No size in millimetres is taken for tenths.
+  claim if succeeds and cells_of(text).size > 0 {
+    has_no_decimal_point(cells_of(text)[0], cells_of(text)[1..])
+  }
+
   check_rows_are_lines(text)
   rows = csv.decode<Row>(text, ',', csv.RecordOptions { trim_cells: true })
   rows.map(row => Part { name: row.name, length: row.length, width: row.width })
@@ -69,4 +74,17 @@ spec fn has_no_line_break(rows: [List<List<u8>>]) -> Bool {
   every row in rows {
     every cell in row { not cell.has('\n') and not cell.has('\r') }
   }
+}
+
+spec fn has_no_decimal_point(headings: [List<u8>], rows: [List<List<u8>>]) -> Bool {
+  every row in rows {
+    every at in 0..min(headings.size, row.size) {
+      if is_number_heading(headings[at]) { not row[at].has('.') }
+    }
+  }
+}
+
+spec fn is_number_heading(heading: [u8]) -> Bool {
+  word = heading.trim_chars(ascii_set(" \t"))
+  word == "length" or word == "width"
 }

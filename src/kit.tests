@@ -82,3 +82,17 @@ test "a ditto mark is refused on its own line, whichever quote comes next" {
   expect kit_refusal("name,length,width,note\nbit,250,20,\"\nfile,9,9,\n{next}\n")
     == "{line_break}, on line 2"
 }
+
+const point = "has a decimal point, but a size is a whole number of tenths of a millimetre"
+
+test "a size is read as it's written, or refused if it has a point" (size: Length, other: Length) {
+  (column, across) = each(("length", "width"), ("width", "length"))
+  header = "note,{across},name, {column}\t\n"
+  (length, width) = if column == "length" { (size, other) } else { (other, size) }
+  expect parse("{header}rev 2.0,{other},bit 5.5,{size}\n")
+    == [Part { name: "bit 5.5", length, width }]
+
+  written = each("{size}.0", "{size}.000", "{size}.", " {size}.5 ", "\"{size}.0\"", ".{size}")
+  expect kit_refusal("{header}\nrev 2.0,{other},bit 5.5,{written}\n")
+    == "{column}: {point}, on line 3"
+}
