@@ -10,9 +10,6 @@
 - **What if the catalog's file has changed when it's reloaded after a crash?** It's no longer "the
   same catalog", so the command stops and prints no sheet. The file is read twice at the start,
   first for its checksum, so an edit between those two stops the command too.
-- **Should a kit refuse a size such as `100.0`?** It's read as 100 tenths, though the catalog refuses
-  it. A designer who copies the sheet's millimetres gets a pocket for a part a tenth of the size.
-  Refusing it would also refuse exports that write whole numbers that way.
 - **Should a quantity column count?** It's ignored, so a row with a quantity of 3 gets one pocket.
 - **Should a file that may be cut short be refused?** An empty catalog is valid, and makes every
   part too large. A last line needs no line end, so `1300` that's cut to `13` is read as 13.
@@ -27,7 +24,7 @@
    large if no cutout fits it.
 5. A crash of the catalog library never changes the sheet. I get the same sheet, or an error and
    none.
-6. A kit with a line break in a cell never gets a sheet.
+6. A kit with a line break in a cell, or a decimal point in a size, never gets a sheet.
 
 ## Other rules
 - A lower number wins a tie even if the part has to be turned for it.

@@ -24,7 +24,8 @@ Sizes are length x width, and a part is centred in its cutout. Turn is in degree
 part's length lies along the cutout's length.
 
 ## The files
-In both, a size is a whole number of tenths of a millimetre, from 1 to 2,147,483,647.
+In both, a size is a whole number of tenths of a millimetre, from 1 to 2,147,483,647. One with
+a decimal point is refused, even `185.0`, so write 185 mm as `1850`.
 
 - **The catalog** has a line for each cutout, `NUMBER rectangle LENGTH WIDTH` or
   `NUMBER circle DIAMETER`. No two may have the same number, and `#` starts a comment.

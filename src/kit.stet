@@ -10,14 +10,23 @@ type Name = Text where it.chars.any(c => is_visible(c)), "can't be blank"
 
 Row is csv.Csv
 
+const padding = ascii_set(" \t")  // This is what `trim_cells` removes.
+
+pub table NumberColumn | rule: Str {
+  length               | "a size is a whole number of tenths of a millimetre"
+  width                | "a size is a whole number of tenths of a millimetre"
+}
+
 // What's valid CSV, but would give a wrong sheet.
-pub type Mistake = line_break(line: Int)
+pub type Mistake = line_break(line: Int) | decimal_point(column: NumberColumn, line: Int)
 
 pub Mistake is Shown {
   fn text(self) -> Text {
     match self {
       :line_break(line) =>
         "a cell has a line break in it, but a row has to be one line, on line {line}"
+      :decimal_point(column, line) =>
+        "{column.name}: has a decimal point, but {column.rule}, on line {line}"
     }
   }
 }
@@ -29,11 +38,10 @@ pub fn parse(text: Str) -> List<Part> {
   claim if succeeds { has_no_line_break(cells_of(text)) }
 
   // No size in millimetres is taken for tenths.
-  claim if succeeds and cells_of(text).size > 0 {
-    has_no_decimal_point(cells_of(text)[0], cells_of(text)[1..])
-  }
+  claim if succeeds { numbers_have_no_point(cells_of(text)) }
 
   check_rows_are_lines(text)
+  check_numbers_have_no_point(text)
   rows = csv.decode<Row>(text, ',', csv.RecordOptions { trim_cells: true })
   rows.map(row => Part { name: row.name, length: row.length, width: row.width })
 }
@@ -63,6 +71,37 @@ fn check_rows_are_lines(text: Str) {
   }
 }
 
+// `csv.decode` takes 185.0 for 185, though someone who writes a size that way means millimetres.
+fn check_numbers_have_no_point(text: Str) {
+  claim if succeeds { numbers_have_no_point(cells_of(text)) }
+  claim if fails Mistake(_) { not numbers_have_no_point(cells_of(text)) }
+
+  var reader = csv.named_reader(text, ',')
+  proof csv.table_splits_at_first_record(reader.names, csv.without_bom(text, true), ',')
+  columns = reader.names.map(heading => number_column(heading))
+  loop {
+    invariant if cells_of(text).size > 0 {
+      numbers_have_no_point(cells_of(text))
+        == have_no_point(cells_of(text)[0], csv.table_of(reader.remaining(), ','))
+    }
+
+    if not reader.next() { return }
+    for at, cell in reader.row {
+      if columns[at] is some(column) and cell.has('.') {
+        fail Mistake.decimal_point(column, reader.line)
+      }
+    }
+  }
+}
+
+fn number_column(heading: Str) -> NumberColumn? {
+  claim (result is not none) == is_number_heading(heading)
+
+  NumberColumn.from_name(column_name(heading))
+}
+
+fn column_name(heading: Str) -> Text { heading.trim_chars(padding) }
+
 spec fn is_csv(text: [u8]) -> Bool { csv.is_table(text, ',', no_limit) }
 
 // Each row's cells as CSV defines them, with the headings first.
@@ -76,7 +115,11 @@ spec fn has_no_line_break(rows: [List<List<u8>>]) -> Bool {
   }
 }
 
-spec fn has_no_decimal_point(headings: [List<u8>], rows: [List<List<u8>>]) -> Bool {
+spec fn numbers_have_no_point(rows: [List<List<u8>>]) -> Bool {
+  rows.is_empty() or have_no_point(rows[0], rows[1..])
+}
+
+spec fn have_no_point(headings: [List<u8>], rows: [List<List<u8>>]) -> Bool {
   every row in rows {
     every at in 0..min(headings.size, row.size) {
       if is_number_heading(headings[at]) { not row[at].has('.') }

@@ -32,7 +32,8 @@ test refusal {
   "saw,0,20"          => "length: must be 1 to 2147483647, on line 3"
   "saw,20,-1"         => "width: must be 1 to 2147483647, on line 3"
   "saw,2147483648,20" => "length: must be 1 to 2147483647, on line 3"
-  "saw,10.5,20"       => "length: must be a whole number, on line 3"
+  "saw,ten,20"        => "length: must be a whole number, on line 3"
+  "saw,10.5,20"       => "length: {point}, on line 3"
   " ,10,20"           => "name: can't be blank, on line 3"
   "\u{200b},10,20"    => "name: can't be blank, on line 3"
   "saw,10"            => "a row has a different number of cells than the header, on line 3"
