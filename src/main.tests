@@ -110,3 +110,38 @@ test "the message names the column that has the point" with scenarios {
     refused("kit.csv: width: {point}, on line 3"),
   )
 }
+
+test "a quantity gets a pocket, or a row as too large, for each piece" with scenarios {
+  kit_text = """
+    name,length,width,quantity
+    screwdriver,2100,320,4
+    hacksaw,4200,1300,2
+    pliers,1850,550,
+    socket 10,180,180,1
+
+    """
+  stdout = """
+    Placed: 6 parts
+    Part         Size (mm)     Turn  Cutout  Shape (mm)
+    screwdriver  210.0 x 32.0     0     101  rectangle 250.0 x 50.0
+    screwdriver  210.0 x 32.0     0     101  rectangle 250.0 x 50.0
+    screwdriver  210.0 x 32.0     0     101  rectangle 250.0 x 50.0
+    screwdriver  210.0 x 32.0     0     101  rectangle 250.0 x 50.0
+    pliers       185.0 x 55.0    90     102  rectangle 70.0 x 220.0
+    socket 10    18.0 x 18.0      0     201  circle 32.0
+
+    Too large: 2 parts
+    Part     Size (mm)
+    hacksaw  420.0 x 130.0
+    hacksaw  420.0 x 130.0
+
+    """
+  expect_result(kit_text, CommandResult { stdout })
+}
+
+test "a quantity of 0 is refused" with scenarios {
+  expect_result(
+    "name,length,width,quantity\nratchet,2000,350,1\nsocket 10,180,180,0\n",
+    refused("kit.csv: quantity: must be 1 to 1000, on line 3"),
+  )
+}
