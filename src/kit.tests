@@ -97,3 +97,55 @@ test "a size is read as it's written, or refused if it has a point" (size: Lengt
   expect kit_refusal("{header}\nrev 2.0,{other},bit 5.5,{written}\n")
     == "{column}: {point}, on line 3"
 }
+
+type Pieces = Int where 1 <= it <= 1000
+data Line { length: Length, width: Length, quantity: Pieces?, is_after_blank_row: Bool }
+type Lines = List<Line> where it.size <= 8
+
+test "each line gives its quantity of parts, in order and at its size" (lines: Lines) {
+  position = each(0..=4)
+  var headings: List<Text> = ["name", "length", "qty", "width"], parts = List<Part>()
+  headings.insert(position, "quantity")
+  var text = headings.join(",")
+  for index, line in lines {
+    name = "part {index}"
+    var cells: List<Text> = [name, "{line.length}", "7", "{line.width}"]
+    cells.insert(position, if line.quantity is some(quantity) { "{quantity}" } else { "" })
+    if line.is_after_blank_row { text.add("\n,,,,") }
+    text.add("\n{cells.join(",")}")
+    for _ in 0..(line.quantity else 1) {
+      parts.push(Part { name, length: line.length, width: line.width })
+    }
+  }
+
+  expect parse(text) == parts
+}
+
+// How many parts a row with this quantity gives, or why it's refused.
+fn pieces(quantity: Str) -> Text {
+  parts = parse("name,length,width,quantity\nbit,250,20,{quantity}\n") catch e { return "{e}" }
+  "{parts.size}"
+}
+
+const point_in_quantity =
+  "quantity: has a decimal point, but a quantity is a whole number of pieces"
+
+test pieces {
+  ""          => "1"
+  " \t"       => "1"
+  "1"         => "1"
+  " 3 "       => "3"
+  "1000"      => "1000"
+  "0"         => "quantity: must be 1 to 1000, on line 2"
+  "-1"        => "quantity: must be 1 to 1000, on line 2"
+  "1001"      => "quantity: must be 1 to 1000, on line 2"
+  "two"       => "quantity: must be a whole number, on line 2"
+  "\"1,000\"" => "quantity: must be a whole number, on line 2"
+  "2.0"       => "{point_in_quantity}, on line 2"
+  "1.000"     => "{point_in_quantity}, on line 2"
+  "\"\n\""    => "{line_break}, on line 2"
+}
+
+test "a row that has only a quantity isn't skipped as blank" {
+  expect kit_refusal("name,length,width,quantity\n,,,4\n") == "name: can't be blank, on line 2"
+}

@@ -50,7 +50,7 @@ def expected_sheet(catalog, kit):
     ]
 
 
-def check(seed, cutout_count, part_count, step=20, numbers=range(10_000)):
+def check(seed, cutout_count, part_count, step=20, numbers=range(10_000), quantities=None):
     rng = random.Random(seed)
 
     # Round sizes make many ties, and many parts that fit or miss by a tenth of a millimetre.
@@ -71,7 +71,13 @@ def check(seed, cutout_count, part_count, step=20, numbers=range(10_000)):
 
     lines = [" ".join(map(str, (number, *shape))) for number, shape in catalog.items()]
     Path("catalog").write_text("\n".join(lines))
-    Path("kit").write_text("name,length,width\n" + "".join("%s,%d,%d\n" % part for part in kit))
+    if quantities:
+        rows = [(*part, rng.choice(quantities)) for part in kit]
+        kit = [tuple(part) for *part, quantity in rows for _ in range(quantity or 1)]
+        kit_text = "name,length,width,quantity\n" + "".join("%s,%d,%d,%s\n" % row for row in rows)
+    else:
+        kit_text = "name,length,width\n" + "".join("%s,%d,%d\n" % part for part in kit)
+    Path("kit").write_text(kit_text)
     sheet = subprocess.check_output([os.environ["PROGRAM"], "catalog", "kit"], text=True)
     printed = [" ".join(line.split()) for line in sheet.splitlines()]
     expected = expected_sheet(catalog, kit)
@@ -88,3 +94,8 @@ check(seed=101, cutout_count=10, part_count=100_000)
 # Sizes and catalog numbers of up to 31 bits, which have to survive the C library and its glue.
 for seed in range(102, 112):
     check(seed, cutout_count=60, part_count=200, step=2**27 - 1, numbers=range(2**31))
+
+# A row with a quantity gives the sheet of that many copies of it, and a blank quantity is 1.
+for seed in range(112, 122):
+    check(seed, cutout_count=20, part_count=100, quantities=["", 1, 2, 3, 10])
+check(seed=122, cutout_count=10, part_count=100, quantities=[1000])
