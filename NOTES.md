@@ -10,7 +10,6 @@
 - **What if the catalog's file has changed when it's reloaded after a crash?** It's no longer "the
   same catalog", so the command stops and prints no sheet. The file is read twice at the start,
   first for its checksum, so an edit between those two stops the command too.
-- **Should a quantity column count?** It's ignored, so a row with a quantity of 3 gets one pocket.
 - **Should a file that may be cut short be refused?** An empty catalog is valid, and makes every
   part too large. A last line needs no line end, so `1300` that's cut to `13` is read as 13.
 - **Should a library that hangs count as crashed?** A question has no time limit, so the command
@@ -24,7 +23,9 @@
    large if no cutout fits it.
 5. A crash of the catalog library never changes the sheet. I get the same sheet, or an error and
    none.
-6. A kit with a line break in a cell, or a decimal point in a size, never gets a sheet.
+6. If I get a sheet, every line of my kit that lists a part is on it, as many times as its quantity
+   says, and at the size that I wrote.
+7. A kit with a line break in a cell, or a decimal point in a size, never gets a sheet.
 
 ## Other rules
 - A lower number wins a tie even if the part has to be turned for it.
@@ -32,6 +33,8 @@
 - Each section of the sheet keeps the kit's order. Parts may share a name, but a name can't be blank,
   or have only invisible characters. A control character in one, other than a line break, is
   printed as U+FFFD.
+- A quantity of only spaces or tabs is blank. Like a size, it takes no thousands separator, so
+  `"1,000"` is refused.
 - In both files, a line ends in LF or CR LF. A file whose lines end in CR alone is refused.
 - Each question to the library gets five tries, so a kit can have any number of crashes in all. An
   answer with a cutout that's too small counts as a failed try. Crashes are logged on standard error.

@@ -29,8 +29,11 @@ a decimal point is refused, even `185.0`, so write 185 mm as `1850`.
 
 - **The catalog** has a line for each cutout, `NUMBER rectangle LENGTH WIDTH` or
   `NUMBER circle DIAMETER`. No two may have the same number, and `#` starts a comment.
-- **The kit** is a CSV file with the headings `name,length,width`, and a row for each part. Other
-  columns are ignored, even a quantity, so repeat the row for a second part.
+- **The kit** is a CSV file with the headings `name,length,width`, and a row for each part.
+  - An optional `quantity` column gives a row from 1 to 1,000 pieces, just as that many copies of
+    the row would. Each piece is a part, with its own row on the sheet. A blank quantity is 1, and
+    one with a decimal point is refused.
+  - Any other heading is ignored, even `qty`.
   - A row is one line. A kit is refused if any cell has a line break in it, even a heading or a
     note, since a long note can't be told from two ditto marks (`"`) with parts between them.
 

@@ -1,12 +1,13 @@
-// Reads a kit list: a CSV file with the columns name, length and width.
+// Reads a kit list: a CSV file with the columns name, length and width, and perhaps quantity.
 import csv
 import system { no_limit }
 import unicode
 import ./cutouts { Length }
 import ./fit { Part }
 
-data Row { name: Name, length: Length, width: Length }
+data Row { name: Name, length: Length, width: Length, quantity: Quantity? }
 type Name = Text where it.chars.any(c => is_visible(c)), "can't be blank"
+type Quantity = Int where 1 <= it <= 1000
 
 Row is csv.Csv
 
@@ -15,6 +16,7 @@ const padding = ascii_set(" \t")  // This is what `trim_cells` removes.
 pub table NumberColumn | rule: Str {
   length               | "a size is a whole number of tenths of a millimetre"
   width                | "a size is a whole number of tenths of a millimetre"
+  quantity             | "a quantity is a whole number of pieces"
 }
 
 // What's valid CSV, but would give a wrong sheet.
@@ -37,13 +39,17 @@ pub fn parse(text: Str) -> List<Part> {
   // No line of the kit is hidden inside another line's cell.
   claim if succeeds { has_no_line_break(cells_of(text)) }
 
-  // No size in millimetres is taken for tenths.
+  // No size in millimetres is taken for tenths, and no quantity of 1.000 for 1.
   claim if succeeds { numbers_have_no_point(cells_of(text)) }
 
   check_rows_are_lines(text)
   check_numbers_have_no_point(text)
-  rows = csv.decode<Row>(text, ',', csv.RecordOptions { trim_cells: true })
-  rows.map(row => Part { name: row.name, length: row.length, width: row.width })
+  options = csv.RecordOptions { trim_cells: true, allow_missing: ["quantity"] }
+  csv.decode<Row>(text, ',', options).flat_map(row => row.pieces())
+}
+
+fn Row.pieces(self) -> List<Part> {
+  List.filled(@quantity else 1, Part { name: @name, length: @length, width: @width })
 }
 
 // Ditto marks in two rows are valid CSV for one long cell, which would swallow the parts between.
@@ -129,5 +135,5 @@ spec fn have_no_point(headings: [List<u8>], rows: [List<List<u8>>]) -> Bool {
 
 spec fn is_number_heading(heading: [u8]) -> Bool {
   word = heading.trim_chars(ascii_set(" \t"))
-  word == "length" or word == "width"
+  word == "length" or word == "width" or word == "quantity"
 }

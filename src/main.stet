@@ -15,7 +15,7 @@ import ./sheet
 // Picks a foam cutout for each part of a kit, and prints the cut sheet.
 data Options {
   catalog: cli.File,  // the cutout catalog
-  kit: cli.File,      // a CSV file of name, length and width, in tenths of a millimetre
+  kit: cli.File,      // a CSV file of name, length and width in tenths of a mm, and any quantity
 }
 
 Options is cli.Cli { catalog as "CATALOG", kit as "KIT" }
