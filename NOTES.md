@@ -35,6 +35,7 @@
   printed as U+FFFD.
 - A quantity of only spaces or tabs is blank. Like a size, it takes no thousands separator, so
   `"1,000"` is refused.
+- Two ignored columns can't have exactly the same heading, unless it's empty. `Note` and `note` are fine.
 - In both files, a line ends in LF or CR LF. A file whose lines end in CR alone is refused.
 - Each question to the library gets five tries, so a kit can have any number of crashes in all. An
   answer with a cutout that's too small counts as a failed try. Crashes are logged on standard error.

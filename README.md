@@ -33,7 +33,8 @@ a decimal point is refused, even `185.0`, so write 185 mm as `1850`.
   - An optional `quantity` column gives a row from 1 to 1,000 pieces, just as that many copies of
     the row would. Each piece is a part, with its own row on the sheet. A blank quantity is 1, and
     one with a decimal point is refused.
-  - Any other heading is ignored, even `qty`.
+  - Those four headings match in any order, whatever their capitals, and a kit that has one of them
+    twice is refused. Any other heading is ignored, even `qty`.
   - A row is one line. A kit is refused if any cell has a line break in it, even a heading or a
     note, since a long note can't be told from two ditto marks (`"`) with parts between them.
 

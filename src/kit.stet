@@ -45,7 +45,7 @@ pub fn parse(text: Str) -> List<Part> {
   check_rows_are_lines(text)
   check_numbers_have_no_point(text)
   options = csv.RecordOptions { trim_cells: true, allow_missing: ["quantity"] }
-  csv.decode<Row>(text, ',', options).flat_map(row => row.pieces())
+  csv.decode<Row>(with_plain_headings(text), ',', options).flat_map(row => row.pieces())
 }
 
 fn Row.pieces(self) -> List<Part> {
@@ -106,7 +106,20 @@ fn number_column(heading: Str) -> NumberColumn? {
   NumberColumn.from_name(column_name(heading))
 }
 
-fn column_name(heading: Str) -> Text { heading.trim_chars(padding) }
+fn column_name(heading: Str) -> Text { heading.trim_chars(padding).lower_ascii() }
+
+// Spells Row's own headings as `csv.decode` needs them, which then refuses one that's there twice.
+// The others stay as they are, so that `Note` and `note` don't clash.
+fn with_plain_headings(text: Str) -> Text {
+  header = csv.named_reader(text, ',')
+  var changes = List<csv.Change>()
+  for at, heading in header.names {
+    name = column_name(heading)
+    if csv.column_names<Row>().has(name) { changes.push(:set(header.row_number, at, name)) }
+  }
+
+  csv.with_changes(text, csv.Writer.for_programs(','), changes)
+}
 
 spec fn is_csv(text: [u8]) -> Bool { csv.is_table(text, ',', no_limit) }
 
@@ -134,6 +147,6 @@ spec fn have_no_point(headings: [List<u8>], rows: [List<List<u8>>]) -> Bool {
 }
 
 spec fn is_number_heading(heading: [u8]) -> Bool {
-  word = heading.trim_chars(ascii_set(" \t"))
+  word = heading.trim_chars(ascii_set(" \t")).lower_ascii()
   word == "length" or word == "width" or word == "quantity"
 }

@@ -149,3 +149,29 @@ test pieces {
 test "a row that has only a quantity isn't skipped as blank" {
   expect kit_refusal("name,length,width,quantity\n,,,4\n") == "name: can't be blank, on line 2"
 }
+
+test "a heading's capitals change neither the parts nor a refusal" (capitals: [Bool; 26]) {
+  var header = ""
+  for at, letter in "name,length,width,quantity".char_list() {
+    header.add(if capitals[at] { "{letter}".upper_ascii() } else { "{letter}" })
+  }
+
+  top = each("\n\n{header}", "\u{feff}\r\n\r\n {header}\t")
+  bit = Part { name: "Bit", length: 250, width: 20 }
+  expect parse("{top}\nBit,250,20,2\n") == [bit, bit]
+  expect kit_refusal("{top}\nBit,250.0,20,2\n") == "length: {point}, on line 4"
+  expect kit_refusal("{top}\nBit,250,20.0,2\n") == "width: {point}, on line 4"
+  expect kit_refusal("{top}\nBit,250,20,2.0\n") == "{point_in_quantity}, on line 4"
+  expect kit_refusal("{top}\nBit,250,20,0\n") == "quantity: must be 1 to 1000, on line 4"
+}
+
+test "a kit that has one of the four headings twice is refused, even if it has no parts" {
+  again = each("NAME", "Length", " width", "quantity", "\"Quantity\"")
+  expect kit_refusal("\nname,length,width,quantity,{again}\n{each("", "bit,250,20,1,1\n")}")
+    == "two columns have the same name, on line 2"
+}
+
+test "ignored headings may differ by their capitals alone" {
+  expect parse("Name,Note,note,length,width\nbit,a,b,250,20\n")
+    == [Part { name: "bit", length: 250, width: 20 }]
+}

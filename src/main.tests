@@ -145,3 +145,20 @@ test "a quantity of 0 is refused" with scenarios {
     refused("kit.csv: quantity: must be 1 to 1000, on line 3"),
   )
 }
+
+test "headings match whatever their capitals, and qty is ignored" with scenarios {
+  stdout = """
+    Placed: 3 parts
+    Part       Size (mm)     Turn  Cutout  Shape (mm)
+    socket 13  22.0 x 22.0      0     202  circle 40.0
+    socket 13  22.0 x 22.0      0     202  circle 40.0
+    pliers     185.0 x 55.0    90     102  rectangle 70.0 x 220.0
+
+    Too large: 0 parts
+
+    """
+  expect_result(
+    "Quantity,NAME,Width,Length,qty\n2,socket 13,220,220,5\n1,pliers,550,1850,5\n",
+    CommandResult { stdout },
+  )
+}
