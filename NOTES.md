@@ -1,19 +1,7 @@
 # Notes
 
 ## Open questions
-- **Which shapes does a catalog have?** The spec names none. There are rectangles and circles, and
-  a part is the rectangle of its length and width.
-- **What is 3 mm "on each side" of a circle?** The part is centred, and no point of it is nearer
-  than 3 mm to the wall. Its corners are nearest, so the diameter has to be at least its diagonal
-  plus 6 mm.
-- **Can a cutout be used twice?** Yes. It's a shape to cut, so any number of parts may get it.
-- **What if the catalog's file has changed when it's reloaded after a crash?** It's no longer "the
-  same catalog", so the command stops and prints no sheet. The file is read twice at the start,
-  first for its checksum, so an edit between those two stops the command too.
-- **Should a file that may be cut short be refused?** An empty catalog is valid, and makes every
-  part too large. A last line needs no line end, so `1300` that's cut to `13` is read as 13.
-- **Should a library that hangs count as crashed?** A question has no time limit, so the command
-  waits for as long as the library does.
+None.
 
 ## Rules that must always hold
 1. Every placed part has at least 3 mm of clearance on each side, turned as the sheet says.
@@ -28,6 +16,10 @@
 7. A kit with a line break in a cell, or a decimal point in a size, never gets a sheet.
 
 ## Other rules
+- A catalog has rectangles and circles, and a part is the rectangle of its length and width.
+- A part is centred in a circle, and no point of it is nearer than 3 mm to the wall. So the diameter
+  has to be at least the part's diagonal plus 6 mm.
+- A cutout is a shape to cut, so any number of parts may get it.
 - A lower number wins a tie even if the part has to be turned for it.
   A half turn never helps, so the sheet only ever says 0 or 90.
 - Each section of the sheet keeps the kit's order. Parts may share a name, but a name can't be blank,
@@ -35,11 +27,18 @@
   printed as U+FFFD.
 - A quantity of only spaces or tabs is blank. Like a size, it takes no thousands separator, so
   `"1,000"` is refused.
-- Two ignored columns can't have exactly the same heading, unless it's empty. `Note` and `note` are fine.
-- In both files, a line ends in LF or CR LF. A file whose lines end in CR alone is refused.
+- Two ignored columns can't have exactly the same heading, unless it's empty. `Note` and `note` are
+  fine.
+- In both files, a line ends in LF or CR LF. A file whose lines end in CR alone is refused. The
+  last line needs no line end.
+- An empty catalog is valid, and makes every part too large.
 - Each question to the library gets five tries, so a kit can have any number of crashes in all. An
   answer with a cutout that's too small counts as a failed try. Crashes are logged on standard error.
-- A crash while the catalog is first being loaded isn't retried.
+- A library that hangs doesn't count as crashed, and is waited for.
+- A crash while the catalog is first being loaded isn't retried, and gives no sheet.
+- If the catalog's file has changed when it's reloaded after a crash, the command stops and prints no
+  sheet. The file is read twice at the start, first for its checksum, so an edit between those two
+  stops the command too.
 - The catalog has to be a real file with a UTF-8 name, since the library opens it again by that name.
   A named pipe, a device or /dev/stdin is refused, and the shell's `<(…)` is reported as missing. The
   kit may be a pipe.

@@ -38,6 +38,11 @@ a decimal point is refused, even `185.0`, so write 185 mm as `1850`.
   - A row is one line. A kit is refused if any cell has a line break in it, even a heading or a
     note, since a long note can't be told from two ditto marks (`"`) with parts between them.
 
+A file that's been cut short may go unnoticed. An empty catalog is valid, and a last line needs no
+line end, so `1300` that's cut to `13` is read as 13.
+
+There's no time limit. If the library hangs, foamfit waits for it.
+
 | Exit code | Meaning |
 |-|-|
 | 0 | The sheet was printed, even if some parts are too large. |
@@ -58,6 +63,8 @@ a decimal point is refused, even `185.0`, so write 185 mm as `1850`.
 - Every list that a sheet rests on has the checksum that the catalog had at the start, before any
   reload. If one doesn't, or the library gives no answer, nothing is printed and the exit code
   isn't 0. The command only gives up otherwise if a file is refused or the sheet can't be written.
+- A kit never gets a sheet if any cell has a line break in it, or if a length, a width or a quantity
+  has a decimal point.
 - Each part that was read from the kit has exactly one row, in the kit's order: under Placed with
   its own size, turn and cutout, or under Too large if it has no cutout. Each title counts its rows.
   This stops at the rows' cells, and laying those out in lines and columns is only tested.
@@ -71,10 +78,12 @@ asked for, and each size is in range. An answer that isn't counts as a failed tr
 - The C library: reading the catalog, listing all of its cutouts of a size and no others, and that
   its checksum changes with any cutout's number, shape or size. The checksum has 64 bits, and is
   meant to catch an edit, not a forgery.
-- Giving the library the file that the command line names, and reading the kit's CSV into parts.
+- Giving the library the file that the command line names.
+- Reading the kit's cells into parts: that each line gives as many as its quantity says, at the size
+  that's written, and that a refusal names the right line and column.
 - Laying out the table, so that a part takes one line whatever its name.
 - Carrying on after a crash, trying each question five times, and which exit code each error gets.
 
 The tests kill the real library in the middle of a long kit, and after edits to the catalog as small
 as one bit of a size. They also compare whole sheets with a separate model, for kits of up to
-100,000 parts and for sizes of up to 31 bits.
+100,000 parts, quantities of up to 1,000 and sizes of up to 31 bits.
