@@ -4,16 +4,19 @@
 None.
 
 ## Rules that must always hold
-1. Every placed part has at least 3 mm of clearance on each side, turned as the sheet says.
+1. Every placed part has at least 3 mm of clearance on each side, turned as the sheet says. On a
+   tray, that's in its pocket as printed.
 2. A part is only ever turned by 0, 90, 180 or 270 degrees.
 3. Each part gets the smallest-area cutout that fits it, and a tie goes to the lower catalog number.
-4. Every part of the kit is on the sheet exactly once, either placed or too large. It's only too
-   large if no cutout fits it.
+4. Every part of the kit is on the sheet exactly once: placed, too large, or too large for the
+   tray. It's only too large if no cutout fits it, and only too large for the tray if its pocket
+   fits an empty one neither way round.
 5. A crash of the catalog library never changes the sheet. I get the same sheet, or an error and
    none.
 6. If I get a sheet, every line of my kit that lists a part is on it, as many times as its quantity
    says, and at the size that I wrote.
 7. A kit with a line break in a cell, or a decimal point in a size, never gets a sheet.
+8. No pocket is nearer than the wall to another on its tray, or to the tray's edge.
 
 ## Other rules
 - A catalog has rectangles and circles, and a part is the rectangle of its length and width.
@@ -25,6 +28,10 @@ None.
 - Each section of the sheet keeps the kit's order. Parts may share a name, but a name can't be blank,
   or have only invisible characters. A control character in one, other than a line break, is
   printed as U+FFFD.
+- A tray's number has no thousands separator, though a count has: `Tray 1000`, of `1,000 trays`.
+- `--tray` takes a small `x` with no spaces. Its sizes and the wall may have leading zeros. If an
+  option is given twice, the last one counts.
+- A wall that leaves no room on the tray is valid, and makes every pocket too large for the tray.
 - A quantity of only spaces or tabs is blank. Like a size, it takes no thousands separator, so
   `"1,000"` is refused.
 - Two ignored columns can't have exactly the same heading, unless it's empty. `Note` and `note` are
