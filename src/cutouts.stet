@@ -15,6 +15,14 @@ pub fn Shape.is_at_least(self, length: Int, width: Int) -> Bool {
   }
 }
 
+// The length and width of the box that the shape takes up, which for a circle is a square.
+pub fn Shape.box_size(self) -> (Length, Length) {
+  match self {
+    :rectangle(length, width) => (length, width)
+    :circle(diameter) => (diameter, diameter)
+  }
+}
+
 // A convergent of pi's continued fraction. No circle and rectangle compare differently by this
 // fraction than by pi itself, as `scaled_areas_keep_their_order` proves.
 const pi_numerator = 2_646_693_125_139_304_345

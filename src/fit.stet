@@ -97,6 +97,16 @@ pub fn Fitting.best(part: Part, cutouts: [Cutout]) -> Fitting {
   Fitting { part, placement: best }
 }
 
+// The same part in the same cutout, once that's been laid the other way round. The part is still
+// only turned if it has to be.
+pub fn Fitting.crosswise(self) -> Fitting {
+  placed = @placement else return self
+  :rectangle(length, width) = placed.cutout.shape else return self
+  cutout = Cutout { ..placed.cutout, shape: :rectangle(width, length) }
+  turn: Turn = if @part.fits(:unturned, cutout.shape) { :unturned } else { :quarter }
+  Fitting { part: @part, placement: Placement { cutout, turn } }
+}
+
 // Another half turn leaves a part's footprint as it was, so only two turns are worth trying.
 fn Part.least_turn(self, shape: Shape) -> Turn? {
   if @fits(:unturned, shape) { :unturned } else if @fits(:quarter, shape) { :quarter } else { none }

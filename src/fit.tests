@@ -66,6 +66,18 @@ test "a part that nothing fits has no placement" {
   expect choice([cutout(1, :rectangle(1059, 1059)), cutout(2, :circle(1100))]) is none
 }
 
+fn crosswise_in(shape: Shape) -> (Shape, Int)? {
+  placed = try Fitting.best(part(1000, 400), [cutout(1, shape)]).crosswise().placement
+  (placed.cutout.shape, placed.turn.degrees)
+}
+
+test "in a cutout that's laid the other way round, a part is only turned if it has to be" {
+  expect crosswise_in(:rectangle(1060, 460)) == (:rectangle(460, 1060), 90)
+  expect crosswise_in(:rectangle(460, 1060)) == (:rectangle(1060, 460), 0)
+  expect crosswise_in(:rectangle(1060, 2000)) == (:rectangle(2000, 1060), 0)
+  expect crosswise_in(:circle(2000)) == (:circle(2000), 0)
+}
+
 test "the catalog is asked for each way that a part can lie" {
   expect part(1000, 400).sizes_needed() == [(1060, 460), (460, 1060)]
   expect part(400, 400).sizes_needed() == [(460, 460)]
