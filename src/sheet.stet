@@ -2,18 +2,26 @@
 import unicode
 import ./cutouts { Length, Shape }
 import ./fit { Fitting }
+import ./layout { Layout, Piece }
 
-const placed_headings: List<Text> = ["Part", "Size (mm)", "Turn", "Cutout", "Shape (mm)"]
-const too_large_headings: List<Text> = ["Part", "Size (mm)"]
-const alignments: List<unicode.Align> = [:left, :left, :right, :right, :left]
+// Each column's heading and alignment.
+type Column = (Text, unicode.Align)
+
+const too_large_columns: List<Column> = [("Part", :left), ("Size (mm)", :left)]
+const turn_columns: List<Column> = [("Turn", :right)]
+const cutout_columns: List<Column> = [("Cutout", :right), ("Shape (mm)", :left)]
+const spot_columns: List<Column> = [("X (mm)", :right), ("Y (mm)", :right)]
+const placed_columns: List<Column> = too_large_columns + turn_columns + cutout_columns
+const tray_columns: List<Column> = placed_columns + spot_columns
+const off_tray_columns: List<Column> = too_large_columns + cutout_columns
 
 // The placed parts and then those that are too large, each in the kit's order.
 pub fn format(fittings: [Fitting]) -> Text {
   // Each part has one row, in the section that it belongs in, and there are no other rows.
   claim result
-    == section("Placed", placed_headings, placed_rows(fittings))
+    == section("Placed", placed_columns, placed_rows(fittings))
       + "\n"
-      + section("Too large", too_large_headings, too_large_rows(fittings))
+      + section("Too large", too_large_columns, too_large_rows(fittings))
 
   var placed = List<List<Text>>(), too_large = List<List<Text>>()
   for at, fitting in fittings {
@@ -24,23 +32,58 @@ pub fn format(fittings: [Fitting]) -> Text {
     if fitting.placement is none { too_large.push(cells) } else { placed.push(cells) }
   }
 
-  section("Placed", placed_headings, placed)
+  section("Placed", placed_columns, placed)
     + "\n"
-    + section("Too large", too_large_headings, too_large)
+    + section("Too large", too_large_columns, too_large)
 }
 
-fn section(title: Str, take headings: List<Text>, take rows: List<List<Text>>) -> Text {
+// Each tray, then the parts that are too large for a tray, and then those that no cutout fits.
+pub fn format_layout(layout: Layout) -> Text {
+  var on_trays = List.filled(layout.tray_count, List<List<Text>>())
+  var off_tray = List<List<Text>>(), too_large = List<List<Text>>()
+  for piece in layout.pieces {
+    cells = piece_row(piece)
+    if piece.spot is some(spot) {
+      on_trays[spot.tray].push(cells)
+    } else if piece.fitting.placement is none {
+      too_large.push(cells)
+    } else {
+      off_tray.push(cells)
+    }
+  }
+
+  var sheet = summary(layout)
+  for tray, rows in on_trays {
+    sheet += "\n" + section("Tray {tray + 1}", tray_columns, rows)
+  }
+
+  sheet
+    + "\n"
+    + section("Too large for the tray", off_tray_columns, off_tray)
+    + "\n"
+    + section("Too large", too_large_columns, too_large)
+}
+
+fn summary(layout: Layout) -> Text {
+  parts = layout.pieces.count(piece => piece.spot is not none).with_noun("part", "parts")
+  trays = layout.tray_count.with_noun("tray", "trays")
+  size = dimensions(layout.foam.length, layout.foam.width)
+  "Placed: {parts} on {trays} ({size} mm, walls {millimetres(layout.foam.wall)} mm)\n"
+}
+
+fn section(title: Str, columns: [Column], take rows: List<List<Text>>) -> Text {
   // The title counts the rows, and the table has all of them.
   spec given = old rows
-  spec table_text = unicode.format_table([old headings] + given, alignments)
+  spec table_text =
+    unicode.format_table([columns.map(column => column.0)] + given, columns.map(column => column.1))
   claim result
     == "{title}: {given.size.with_noun("part", "parts")}\n"
       + if given.is_empty() { "" } else { table_text }
 
   title_line = "{title}: {rows.size.with_noun("part", "parts")}\n"
   if rows.is_empty() { return title_line }
-  rows.insert(0, headings)
-  title_line + unicode.format_table(rows, alignments)
+  rows.insert(0, columns.map(column => column.0))
+  title_line + unicode.format_table(rows, columns.map(column => column.1))
 }
 
 fn row(fitting: Fitting) -> List<Text> {
@@ -50,6 +93,15 @@ fn row(fitting: Fitting) -> List<Text> {
   placement = fitting.placement else return cells
   cutout = placement.cutout
   cells + ["{placement.turn.degrees}", "{cutout.number}", describe(cutout.shape)]
+}
+
+fn piece_row(piece: Piece) -> List<Text> {
+  var cells = row(piece.fitting)
+  if piece.spot is some(spot) { return cells + [millimetres(spot.x), millimetres(spot.y)] }
+
+  // A pocket that isn't on a tray doesn't lie either way, so its part has no turn.
+  if piece.fitting.placement is not none { _ = cells.remove(2) }
+  cells
 }
 
 fn describe(shape: Shape) -> Text {

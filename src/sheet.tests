@@ -1,5 +1,7 @@
 import ./cutouts { Cutout }
 import ./fit { Part }
+import ./layout { lay_out }
+import ./trays { Foam }
 
 fn fitting(name: Str, length: Length, width: Length) -> Fitting {
   Fitting.best(Part { name, length, width }, [
@@ -25,6 +27,48 @@ test "placed parts come first, and then those that are too large" {
 
 test "a section with no parts has no headings" {
   expect format([]) == "Placed: 0 parts\n\nToo large: 0 parts\n"
+}
+
+test "each tray has a section, and then each kind of part that's too large" {
+  fittings = [
+    fitting("clé", 251, 5),
+    fitting("saw", 5000, 1205),
+    fitting("pliers", 1000, 400),
+    fitting("file", 400, 1000),
+  ]
+  expect format_layout(lay_out(fittings, Foam { length: 1200, width: 565, wall: 5 })) == """
+    Placed: 2 parts on 2 trays (120.0 x 56.5 mm, walls 0.5 mm)
+
+    Tray 1: 1 part
+    Part    Size (mm)     Turn  Cutout  Shape (mm)              X (mm)  Y (mm)
+    pliers  100.0 x 40.0     0       7  rectangle 106.0 x 46.5     0.5     0.5
+
+    Tray 2: 1 part
+    Part  Size (mm)     Turn  Cutout  Shape (mm)              X (mm)  Y (mm)
+    file  40.0 x 100.0    90       7  rectangle 106.0 x 46.5     0.5     0.5
+
+    Too large for the tray: 1 part
+    Part  Size (mm)   Cutout  Shape (mm)
+    clé   25.1 x 0.5     201  circle 56.0
+
+    Too large: 1 part
+    Part  Size (mm)
+    saw   500.0 x 120.5
+
+    """
+}
+
+test "an empty kit takes no trays" {
+  expect format_layout(lay_out([], Foam { length: 10, width: 10, wall: 100 }))
+    == "Placed: 0 parts on 0 trays (1.0 x 1.0 mm, walls 10.0 mm)\n"
+      + "\nToo large for the tray: 0 parts\n\nToo large: 0 parts\n"
+}
+
+test "a count has a thousands separator, and a tray's number doesn't" {
+  fittings = List.filled(1000, fitting("bit", 250, 70))
+  sheet = format_layout(lay_out(fittings, Foam { length: 600, width: 600, wall: 1 }))
+  expect sheet.starts_with("Placed: 1,000 parts on 1,000 trays (")
+  expect sheet.contains("\nTray 1000: 1 part\n")
 }
 
 test "a name can't add a line to the sheet, or control the terminal" {
