@@ -29,8 +29,8 @@ None.
   or have only invisible characters. A control character in one, other than a line break, is
   printed as U+FFFD.
 - A tray's number has no thousands separator, though a count has: `Tray 1000`, of `1,000 trays`.
-- `--tray` takes a small `x` with no spaces. Its sizes and the wall may have leading zeros. If an
-  option is given twice, the last one counts.
+- `--tray` takes a small `x` with no spaces. Its sizes and the wall may have leading zeros. An option
+  that's given twice is refused, with exit code 2.
 - A wall that leaves no room on the tray is valid, and makes every pocket too large for the tray.
 - A quantity of only spaces or tabs is blank. Like a size, it takes no thousands separator, so
   `"1,000"` is refused.

@@ -1,24 +1,34 @@
-// foamfit CATALOG KIT
+// foamfit CATALOG KIT [--tray LENGTHxWIDTH [--wall TENTHS]]
 //
-// Picks a cutout from the catalog for each part of the kit, and prints the cut sheet.
+// Picks a cutout from the catalog for each part of the kit, lays the pockets out if it's given a
+// tray, and prints the cut sheet.
 import cli
 import grants
 import io
 import reopen
 import system
 import ./catalog { Catalogs }
-import ./fit { Part }
+import ./fit { Fitting, Part }
 import ./fitter { Fitter }
 import ./kit
+import ./layout
 import ./sheet
+import ./sizes { Tenths, TraySize }
+import ./trays { Foam }
+
+const default_wall = 100
 
 // Picks a foam cutout for each part of a kit, and prints the cut sheet.
 data Options {
   catalog: cli.File,  // the cutout catalog
   kit: cli.File,      // a CSV file of name, length and width in tenths of a mm, and any quantity
-}
+  tray: TraySize?,    // lay the pockets out on trays of this size, in tenths of a mm
+  wall: Tenths?,      // the least foam to leave around a pocket, which is 100 if it's left out
+} where wall is none or tray is not none, "--wall needs --tray"
 
-Options is cli.Cli { catalog as "CATALOG", kit as "KIT" }
+Options is cli.Cli {
+  catalog as "CATALOG", kit as "KIT", tray as "--tray LENGTHxWIDTH", wall as "--wall TENTHS"
+}
 
 // Each case holds the message for the user.
 type Failure = catalog_lost(Text) | bad_input(Text) | output_lost(Text)
@@ -33,12 +43,19 @@ fn read_kit(file: cli.File) -> List<Part> {
   kit.parse(text) catch e { fail Failure.bad_input("{file.text()}: {e}") }
 }
 
+fn sheet_for(options: Options, fittings: [Fitting]) -> Text {
+  tray = options.tray else return sheet.format(fittings)
+  wall = options.wall?.count else default_wall
+  foam = Foam { length: tray.length, width: tray.width, wall }
+  sheet.format_layout(layout.lay_out(fittings, foam))
+}
+
 fn run(options: Options) {
   // What's printed is the sheet for the kit that was read, once, and nothing else.
   claim if succeeds {
     any read_kit(file) returned parts {
       any Fitter.fit_kit(_, given) returned fittings {
-        file == options.kit and given == parts and io.printed() == sheet.format(fittings)
+        file == options.kit and given == parts and io.printed() == sheet_for(options, fittings)
       }
     }
   }
@@ -68,7 +85,7 @@ fn run(options: Options) {
     fail Failure.catalog_lost("{problem.message}, so there's no sheet")
   }
 
-  io.with_stdout(add => add(sheet.format(fittings))) catch e {
+  io.with_stdout(add => add(sheet_for(options, fittings))) catch e {
     fail Failure.output_lost("the sheet is incomplete: {e}")
   }
 }
@@ -85,7 +102,8 @@ fn main() -> u8 {
   // Given a valid command line, it exits with 0 just if it has done that job.
   claim every cli.read<Options> returned options { (result == 0) == (run(options) returned _) }
 
-  options = cli.read<Options>("foamfit") catch e { return cli.report(e) }
+  // If an option could be repeated, only its last value would be checked.
+  options = cli.read<Options>("foamfit", reject_repeats: true) catch e { return cli.report(e) }
   run(options) catch failure {
     return match failure {
       :catalog_lost(message) => report(1, message)

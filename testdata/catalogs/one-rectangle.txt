@@ -1,0 +1,1 @@
+7 rectangle 1000 400
