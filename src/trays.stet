@@ -27,41 +27,36 @@ pub fn Tray.best_spot(self, length: Length, width: Length) -> Box? {
   if (sideways.y, sideways.x) < (lengthways.y, lengthways.x) { sideways } else { lengthways }
 }
 
-// The same for one way round. It sweeps up the tray, and at each Y looks only at the boxes that are
-// level with the new one. Looking at all of them there would be too slow for a tray of thousands.
+// The same for one way round. The new box starts out lowest at each X that's worth trying, and is
+// lifted over each box that it meets there, from the lowest up.
 fn Tray.lowest_spot(self, length: Length, width: Length) -> Box? {
   wall = @foam.wall
-  var y: Int = wall, reached = 0, level = List<Box>()  // `level` is in order of X.
-  while y + width + wall <= @foam.width {
-    level.retain(box => box.y + box.width + wall > y)
-    while reached < @boxes.size and @boxes[reached].y < y + width + wall {
-      box = @boxes[reached]
-      if box.y + box.width + wall > y {
-        level.insert(level.partition_point(other => other.x <= box.x), box)
-      }
-
-      reached += 1
-    }
-
-    (x, next_y) = first_gap(@foam, level, length)
-    if x + length + wall <= @foam.length { return Box { x, y, length, width } }
-    y = next_y
+  xs = @xs_to_try(length)
+  var ys = List.filled(xs.size, Int(wall))
+  for box in @boxes {
+    first = xs.partition_point(x => x + length + wall <= box.x)
+    end = xs.partition_point(x => x < box.x + box.length + wall)
+    lift(edit ys[first..end], box.y - wall - width, box.y + box.width + wall)
   }
 
-  none
+  at = try ys.find_min_by(y => y)
+  if ys[at] + width + wall > @foam.width { return none }
+  Box { x: xs[at], y: ys[at], length, width }
 }
 
-// The least X at which this length clears all of the boxes, which are in order of X. With it comes
-// the least Y that clears one of those that were in the way, below which no smaller X can open up.
-fn first_gap(foam: Foam, level: [Box], length: Length) -> (Int, Int) {
-  var x: Int = foam.wall, next_y: Int = foam.width
-  for box in level {
-    if box.x >= x + length + foam.wall { break }
-    if box.x + box.length + foam.wall > x {
-      x = box.x + box.length + foam.wall
-      next_y = min(next_y, box.y + box.width + foam.wall)
-    }
-  }
+// The best spot can't slide toward a smaller X, so it's just the wall from the edge or from a box.
+fn Tray.xs_to_try(self, length: Length) -> List<Int> {
+  var xs = @boxes.map(box => box.x + box.length + @foam.wall)
+  xs.push(@foam.wall)
+  xs.retain(x => x + length + @foam.wall <= @foam.length)
+  xs.sort()
+  xs.dedup()
+  xs
+}
 
-  (x, next_y)
+// A large tray spends most of its time here, so this has no branch.
+fn lift(edit ys: [Int], under: Int, over: Int) {
+  for edit y in ys {
+    y = if y <= under { y } else { max(y, over) }
+  }
 }
