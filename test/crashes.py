@@ -14,11 +14,11 @@ KIT = "name,length,width\n" + "".join(
 )
 
 
-def start(catalog=CATALOG):
+def start(catalog=CATALOG, options=()):
     """Starts the program, and returns once it has loaded the catalog and is waiting for its kit."""
     Path("catalog").write_text(catalog)
     with open("out", "w") as out, open("err", "w") as err:
-        program = subprocess.Popen([PROGRAM, "catalog", "kit"], stdout=out, stderr=err)
+        program = subprocess.Popen([PROGRAM, "catalog", "kit", *options], stdout=out, stderr=err)
     return program, open("kit", "w")  # This is a named pipe, so opening it waits for the reader.
 
 
@@ -65,6 +65,18 @@ code, sheet, errors = finish(program, kit, crashes_meanwhile=4)
 assert code == 0, errors
 assert "killed by signal 9" in errors, errors
 assert sheet == calm_sheet
+
+# Nor does a crash change a layout on trays.
+TRAY = ["--tray", "4250x2840"]
+SHORT_KIT = "".join(KIT.splitlines(keepends=True)[:501])
+code, calm_layout, errors = finish(*start(options=TRAY), parts=SHORT_KIT)
+assert (code, errors) == (0, ""), errors
+assert "\nTray 2: " in calm_layout
+
+program, kit = start(options=TRAY)
+assert crash_library(program)
+code, sheet, errors = finish(program, kit, crashes_meanwhile=1, parts=SHORT_KIT)
+assert (code, sheet) == (0, calm_layout), errors
 
 # The catalog can't be reloaded.
 program, kit = start()

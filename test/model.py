@@ -21,27 +21,40 @@ def millimetres(sizes):
     return " x ".join(f"{size / 10:.1f}" for size in sizes)
 
 
+def choose(catalog, length, width):
+    """Returns the catalog number and the turn that a part gets, or None."""
+    turns = {0: (length, width), 90: (width, length), 180: (length, width), 270: (width, length)}
+    choices = [
+        (area(shape), number, degrees)
+        for number, shape in catalog.items()
+        for degrees, footprint in turns.items()
+        if fits(*footprint, shape)
+    ]
+    return min(choices)[1:] if choices else None
+
+
+def describe(shape):
+    return f"{shape[0]} {millimetres(shape[1:])}"
+
+
+def counted(count, noun):
+    return f"{count:,} {noun}{'' if count == 1 else 's'}"
+
+
+def section(title, headings, rows):
+    title_line = f"{title}: {counted(len(rows), 'part')}"
+    return [title_line, headings, *rows] if rows else [title_line]
+
+
 def expected_sheet(catalog, kit):
     placed, too_large = [], []
     for name, length, width in kit:
-        turns = {0: (length, width), 90: (width, length), 180: (length, width), 270: (width, length)}
-        choices = [
-            (area(shape), number, degrees)
-            for number, shape in catalog.items()
-            for degrees, footprint in turns.items()
-            if fits(*footprint, shape)
-        ]
         part = f"{name} {millimetres((length, width))}"
-        if choices:
-            _, number, degrees = min(choices)
-            kind, *sizes = catalog[number]
-            placed.append(f"{part} {degrees} {number} {kind} {millimetres(sizes)}")
+        if choice := choose(catalog, length, width):
+            number, degrees = choice
+            placed.append(f"{part} {degrees} {number} {describe(catalog[number])}")
         else:
             too_large.append(part)
-
-    def section(title, headings, rows):
-        count = f"{title}: {len(rows):,} part{'' if len(rows) == 1 else 's'}"
-        return [count, headings, *rows] if rows else [count]
 
     return [
         *section("Placed", "Part Size (mm) Turn Cutout Shape (mm)", placed),
@@ -50,7 +63,72 @@ def expected_sheet(catalog, kit):
     ]
 
 
-def check(seed, cutout_count, part_count, step=20, numbers=range(10_000), quantities=None):
+def best_spot(boxes, sides, tray, wall):
+    """Returns the box as (x, y, along_x, along_y), or None if the tray has no free spot for it."""
+    # The best spot can't slide toward 0, so each way it's just the wall from an edge or a box.
+    for y in sorted({wall} | {y + along_y + wall for _, y, _, along_y in boxes}):
+        near = [box for box in boxes if y - box[3] - wall < box[1] < y + max(sides) + wall]
+        for x in sorted({wall} | {x + along_x + wall for x, _, along_x, _ in near}):
+            for along_x, along_y in [sorted(sides, reverse=True), sorted(sides)]:
+                if min(tray[0] - x - along_x, tray[1] - y - along_y) >= wall and all(
+                    max(bx - x - along_x, x - bx - bl, by - y - along_y, y - by - bw) >= wall
+                    for bx, by, bl, bw in near
+                ):
+                    return x, y, along_x, along_y
+    return None
+
+
+def expected_layout(catalog, kit, tray, wall):
+    choices = [choose(catalog, length, width) for _, length, width in kit]
+    numbers = {at: choice[0] for at, choice in enumerate(choices) if choice}
+    sides = {at: (catalog[number][1], catalog[number][-1]) for at, number in numbers.items()}
+    trays = []  # Each maps a place in the kit to its box.
+    for at in sorted(sides, key=lambda at: -math.prod(sides[at])):
+        for boxes in [*trays, {}]:
+            if box := best_spot(boxes.values(), sides[at], tray, wall):
+                if not boxes:
+                    trays.append(boxes)
+                boxes[at] = box
+                break
+
+    def part(at):
+        return f"{kit[at][0]} {millimetres(kit[at][1:])}"
+
+    def tray_row(at, box):
+        shape = catalog[numbers[at]]
+        pocket = shape if shape[0] == "circle" else ("rectangle", *box[2:])
+        turn = 0 if fits(*kit[at][1:], pocket) else 90
+        spot = f"{box[0] / 10:.1f} {box[1] / 10:.1f}"
+        return f"{part(at)} {turn} {numbers[at]} {describe(pocket)} {spot}"
+
+    laid = {at for boxes in trays for at in boxes}
+    lines = [
+        f"Placed: {counted(len(laid), 'part')} on {counted(len(trays), 'tray')}"
+        f" ({millimetres(tray)} mm, walls {millimetres([wall])} mm)"
+    ]
+    for number, boxes in enumerate(trays, 1):
+        rows = [tray_row(at, boxes[at]) for at in sorted(boxes)]
+        headings = "Part Size (mm) Turn Cutout Shape (mm) X (mm) Y (mm)"
+        lines += ["", *section(f"Tray {number}", headings, rows)]
+
+    off_tray = [
+        f"{part(at)} {number} {describe(catalog[number])}"
+        for at, number in numbers.items()
+        if at not in laid
+    ]
+    too_large = [part(at) for at in range(len(kit)) if at not in numbers]
+    return [
+        *lines,
+        "",
+        *section("Too large for the tray", "Part Size (mm) Cutout Shape (mm)", off_tray),
+        "",
+        *section("Too large", "Part Size (mm)", too_large),
+    ]
+
+
+def check(
+    seed, cutout_count, part_count, step=20, numbers=range(10_000), quantities=None, foam=None
+):
     rng = random.Random(seed)
 
     # Round sizes make many ties, and many parts that fit or miss by a tenth of a millimetre.
@@ -78,9 +156,13 @@ def check(seed, cutout_count, part_count, step=20, numbers=range(10_000), quanti
     else:
         kit_text = "name,length,width\n" + "".join("%s,%d,%d\n" % part for part in kit)
     Path("kit").write_text(kit_text)
-    sheet = subprocess.check_output([os.environ["PROGRAM"], "catalog", "kit"], text=True)
+    command = [os.environ["PROGRAM"], "catalog", "kit"]
+    if foam:
+        tray, wall = foam
+        command += ["--tray", "%dx%d" % tray, "--wall", str(wall)]
+    sheet = subprocess.check_output(command, text=True)
     printed = [" ".join(line.split()) for line in sheet.splitlines()]
-    expected = expected_sheet(catalog, kit)
+    expected = expected_layout(catalog, kit, *foam) if foam else expected_sheet(catalog, kit)
     for line, expected_line in zip(printed, expected):
         assert line == expected_line, f"seed {seed}: got {line!r}, expected {expected_line!r}"
     assert len(printed) == len(expected), f"seed {seed}: the sheet has the wrong number of lines"
@@ -99,3 +181,20 @@ for seed in range(102, 112):
 for seed in range(112, 122):
     check(seed, cutout_count=20, part_count=100, quantities=["", 1, 2, 3, 10])
 check(seed=122, cutout_count=10, part_count=100, quantities=[1000])
+
+# Trays from less than one pocket to more than the kit, which many boxes fit or miss by a tenth.
+for seed in range(200, 400):
+    rng = random.Random(seed)
+    limits = rng.choices([20, 60, 120], k=2)
+    tray = tuple(20 * rng.randint(8, limit) - rng.choice([0, 0, 1]) for limit in limits)
+    wall = rng.choice([1, 10, 20, 20, 40])
+    check(seed, cutout_count=seed % 100, part_count=30, quantities=[1, 1, 4], foam=(tray, wall))
+
+# Crowded trays, with few boxes that line up.
+for seed in range(400, 404):
+    check(seed, cutout_count=200, part_count=150, step=67, foam=((7001, 5003), 7))
+
+# Trays, walls and spots of up to 31 bits.
+for seed in range(404, 414):
+    foam = (2**31 - 1, 2**31 - 1), 8 ** (seed - 404)
+    check(seed, cutout_count=60, part_count=60, step=2**27 - 1, foam=foam)
