@@ -66,6 +66,11 @@ pub data Placement { cutout: Cutout, turn: Turn }
 pub type Fitting { pub readonly part: Part, pub readonly placement: Placement? }
   claim if @placement is some(placed) { has_clearance(@part, placed.turn, placed.cutout.shape) }
 
+  // The turn is 0 if the part has its clearance that way, and otherwise 90.
+  claim if @placement is some(placed) {
+    placed.turn.degrees == if has_clearance(@part, :unturned, placed.cutout.shape) { 0 } else { 90 }
+  }
+
 // If the other cutout fits, by any turn, the part is placed, and that cutout isn't a better one.
 pub spec fn Fitting.is_as_good_as(self, other: Cutout) -> Bool {
   every turn: Turn {
