@@ -49,8 +49,10 @@ spec fn Piece.is_on_the_foam(self, foam: Foam, tray_count: Int) -> Bool {
   }
 }
 
+spec fn Piece.is_on(self, tray: Int) -> Bool { @spot is some(spot) and spot.tray == tray }
+
 spec fn Piece.leaves_room(self, foam: Foam, tray: Int, box: Box) -> Bool {
-  if @spot is some(spot) and spot.tray == tray { foam.keeps_apart(box, @box()) }
+  if @is_on(tray) { foam.keeps_apart(box, @box()) }
 }
 
 // Whether this is the same part with the same cutout, which can only lie crosswise on a tray.
@@ -74,6 +76,28 @@ spec fn fits_either_way(a: Length, b: Length, foam: Foam) -> Bool {
   (a <= length and b <= width) or (b <= length and a <= width)
 }
 
+// Whether the part at this place in the kit could have had this box, when its turn came.
+spec fn was_free_for(
+  fittings: [Fitting],
+  pieces: [Piece],
+  foam: Foam,
+  at: Int,
+  tray: Int,
+  box: Box,
+) -> Bool {
+  fitting = fittings.get(at) else return false
+  fitting.placement is not none
+    and box.has_sides(sides(fitting).0, sides(fitting).1)
+    and foam.holds(box)
+    and every i in 0..pieces.size {
+      if is_laid_before(fittings, i, at) { pieces[i].leaves_room(foam, tray, box) }
+    }
+}
+
+spec fn Piece.is_no_worse(self, tray: Int, box: Box) -> Bool {
+  @spot is some(spot) and (spot.tray < tray or (spot.tray == tray and @box().is_no_worse(box)))
+}
+
 pub fn lay_out(fittings: [Fitting], foam: Foam) -> Layout {
   // Every part is there exactly once, with the cutout that it was given.
   claim result.foam == foam and result.pieces.size == fittings.size
@@ -83,6 +107,18 @@ pub fn lay_out(fittings: [Fitting], foam: Foam) -> Layout {
   claim every i in 0..fittings.size {
     (result.pieces[i].spot is not none) == fits_empty_tray(fittings[i], foam)
   }
+
+  // No part had a better spot, on its own tray or an earlier one, among those laid before it.
+  claim every i in 0..fittings.size {
+    every tray: Size, box: Box {
+      if was_free_for(fittings, result.pieces, foam, i, tray, box) {
+        result.pieces[i].is_no_worse(tray, box)
+      }
+    }
+  }
+
+  // No tray is empty.
+  claim every tray in 0..result.tray_count { result.pieces.any(piece => piece.is_on(tray)) }
 
   var pieces = fittings.map(fitting => Piece { fitting, spot: none })
   var stack = List<Tray>()
@@ -106,6 +142,29 @@ pub fn lay_out(fittings: [Fitting], foam: Foam) -> Layout {
           pieces[j].leaves_room(foam, spot.tray, pieces[i].box())
         }
       }
+    }
+
+    invariant every tray in 0..stack.size { pieces.any(piece => piece.is_on(tray)) }
+    invariant every tray in 0..stack.size {
+      every box in stack[tray].boxes {
+        any i in 0..pieces.size { pieces[i].is_on(tray) and pieces[i].box() == box }
+      }
+    }
+
+    invariant every k in 0..step {
+      every tray: Size, box: Box {
+        if was_free_for(fittings, pieces, foam, order[k], tray, box) {
+          pieces[order[k]].is_no_worse(tray, box)
+        }
+      }
+    }
+
+    prove every i in 0..pieces.size {
+      if pieces[i].spot is not none { is_laid_before(fittings, i, at) }
+    }
+
+    prove every tray: Size, box: Box {
+      if was_free_for(fittings, pieces, foam, at, tray, box) { is_free_on(stack, foam, tray, box) }
     }
 
     fitting = fittings[at]
