@@ -44,6 +44,13 @@ fn read_kit(file: cli.File) -> List<Part> {
 }
 
 fn sheet_for(options: Options, fittings: [Fitting]) -> Text {
+  claim if options.tray is some(size) {
+    spec asked = Foam { length: size.length, width: size.width, wall: options.wall?.count else 100 }
+    result == sheet.format_layout(layout.lay_out(fittings, asked))
+  } else {
+    result == sheet.format(fittings)
+  }
+
   tray = options.tray else return sheet.format(fittings)
   wall = options.wall?.count else default_wall
   foam = Foam { length: tray.length, width: tray.width, wall }

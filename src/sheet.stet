@@ -39,9 +39,26 @@ pub fn format(fittings: [Fitting]) -> Text {
 
 // Each tray, then the parts that are too large for a tray, and then those that no cutout fits.
 pub fn format_layout(layout: Layout) -> Text {
+  // Each part has one row, in the section that it belongs in, and there are no other rows.
+  claim result
+    == summary(layout)
+      + tray_sections(rows_by_tray(layout.pieces, layout.tray_count))
+      + "\n"
+      + section("Too large for the tray", off_tray_columns, off_tray_rows(layout.pieces))
+      + "\n"
+      + section("Too large", too_large_columns, no_cutout_rows(layout.pieces))
+
   var on_trays = List.filled(layout.tray_count, List<List<Text>>())
   var off_tray = List<List<Text>>(), too_large = List<List<Text>>()
-  for piece in layout.pieces {
+  for at, piece in layout.pieces {
+    invariant on_trays.size == layout.tray_count
+    invariant every tray in 0..on_trays.size {
+      on_trays[tray] == tray_rows(layout.pieces[..at], tray)
+    }
+
+    invariant off_tray == off_tray_rows(layout.pieces[..at])
+    invariant too_large == no_cutout_rows(layout.pieces[..at])
+
     cells = piece_row(piece)
     if piece.spot is some(spot) {
       on_trays[spot.tray].push(cells)
@@ -52,19 +69,34 @@ pub fn format_layout(layout: Layout) -> Text {
     }
   }
 
-  var sheet = summary(layout)
-  for tray, rows in on_trays {
-    sheet += "\n" + section("Tray {tray + 1}", tray_columns, rows)
-  }
-
-  sheet
+  prove on_trays == rows_by_tray(layout.pieces, layout.tray_count)
+  summary(layout)
+    + tray_sections(on_trays)
     + "\n"
     + section("Too large for the tray", off_tray_columns, off_tray)
     + "\n"
     + section("Too large", too_large_columns, too_large)
 }
 
+fn tray_sections(on_trays: [List<List<Text>>]) -> Text {
+  claim result == range_list(0, on_trays.size)
+    .flat_map(tray => ("\n" + section("Tray {tray + 1}", tray_columns, on_trays[tray])).bytes)
+
+  var sections = ""
+  for tray, rows in on_trays {
+    sections += "\n" + section("Tray {tray + 1}", tray_columns, rows)
+  }
+
+  sections
+}
+
 fn summary(layout: Layout) -> Text {
+  spec placed = layout.pieces.filter(piece => piece.spot is not none).size
+  spec foam = layout.foam
+  claim result
+    == "Placed: {placed.with_noun("part", "parts")} on {layout.tray_count.with_noun("tray", "trays")}"
+      + " ({in_mm(foam.length)} x {in_mm(foam.width)} mm, walls {in_mm(foam.wall)} mm)\n"
+
   parts = layout.pieces.count(piece => piece.spot is not none).with_noun("part", "parts")
   trays = layout.tray_count.with_noun("tray", "trays")
   size = dimensions(layout.foam.length, layout.foam.width)
@@ -96,6 +128,8 @@ fn row(fitting: Fitting) -> List<Text> {
 }
 
 fn piece_row(piece: Piece) -> List<Text> {
+  claim result == expected_piece_row(piece)
+
   var cells = row(piece.fitting)
   if piece.spot is some(spot) { return cells + [millimetres(spot.x), millimetres(spot.y)] }
 
@@ -137,6 +171,30 @@ spec fn expected_row(fitting: Fitting) -> List<Text> {
   }
 
   [part.name, size, "{placed.turn.degrees}", "{placed.cutout.number}", shape]
+}
+
+spec fn rows_by_tray(pieces: [Piece], tray_count: Int) -> List<List<List<Text>>> {
+  range_list(0, tray_count).map(tray => tray_rows(pieces, tray))
+}
+
+spec fn tray_rows(pieces: [Piece], tray: Int) -> List<List<Text>> {
+  pieces.filter(piece => piece.spot is some(spot) and spot.tray == tray).map(expected_piece_row)
+}
+
+spec fn off_tray_rows(pieces: [Piece]) -> List<List<Text>> {
+  pieces
+    .filter(piece => piece.spot is none and piece.fitting.placement is not none)
+    .map(expected_piece_row)
+}
+
+spec fn no_cutout_rows(pieces: [Piece]) -> List<List<Text>> {
+  pieces.filter(piece => piece.fitting.placement is none).map(expected_piece_row)
+}
+
+spec fn expected_piece_row(piece: Piece) -> List<Text> {
+  cells = expected_row(piece.fitting)
+  if piece.spot is some(spot) { return cells + [in_mm(spot.x), in_mm(spot.y)] }
+  if cells is [name, size, _, cutout, shape] { [name, size, cutout, shape] } else { cells }
 }
 
 spec fn in_mm(tenths: Length) -> Text { "{tenths / 10}.{tenths % 10}" }
