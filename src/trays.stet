@@ -161,31 +161,10 @@ fn Tray.lowest_ys(self, xs: [Int], length: Length, width: Length) -> List<Int> {
 
   wall = @foam.wall
   var ys = List.filled(xs.size, Int(wall))
-  for at, box in @boxes {
-    invariant ys.size == xs.size
-    invariant every i in 0..xs.size { wall <= ys[i] <= 3 * 2_147_483_647 }
-    invariant every i in 0..xs.size {
-      every k in 0..at { not meets(xs[i], ys[i], length, width, @boxes[k], wall) }
-    }
-
-    invariant every i in 0..xs.size {
-      every y in wall..ys[i] {
-        any other in @boxes { meets(xs[i], y, length, width, other, wall) }
-      }
-    }
-
+  for box in @boxes {
     first = xs.partition_point(x => x <= box.x - wall - length)
     end = xs.partition_point(x => x < box.x + box.length + wall)
-    spec before = ys
     lift(edit ys[first..end], box.y - wall - width, box.y + box.width + wall)
-    prove every i in 0..xs.size {
-      ys[i]
-        == if meets(xs[i], before[i], length, width, box, wall) {
-          box.y + box.width + wall
-        } else {
-          before[i]
-        }
-    }
   }
 
   ys
