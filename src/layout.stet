@@ -28,6 +28,143 @@ pub type Layout {
     }
   }
 
+pub fn lay_out(fittings: [Fitting], foam: Foam) -> Layout {
+  // Every part is there exactly once, with the cutout that it was given.
+  claim result.foam == foam and result.pieces.size == fittings.size
+  claim every i in 0..fittings.size { result.pieces[i].is_for(fittings[i]) }
+
+  // It's on a tray just if its pocket fits an empty one.
+  claim every i in 0..fittings.size {
+    (result.pieces[i].spot is not none) == fits_empty_tray(fittings[i], foam)
+  }
+
+  // No part had a better spot, on its own tray or an earlier one, among those laid before it.
+  claim every i in 0..fittings.size {
+    every tray: Size, box: Box {
+      if was_free_for(fittings, result.pieces, foam, i, tray, box) {
+        result.pieces[i].is_no_worse(tray, box)
+      }
+    }
+  }
+
+  // No tray is empty.
+  claim every tray in 0..result.tray_count { result.pieces.any(piece => piece.is_on(tray)) }
+
+  var pieces = fittings.map(fitting => Piece { fitting, spot: none })
+  var stack = List<Tray>()
+  order = laying_order(fittings)
+  for step, at in order {
+    // The claims hold of the parts that have had their turn.
+    invariant pieces.size == fittings.size and stack.size <= step
+    invariant every i in 0..pieces.size { pieces[i].is_for(fittings[i]) }
+    invariant every i in 0..pieces.size {
+      (pieces[i].spot is not none) == (order[..step].has(i) and fits_empty_tray(fittings[i], foam))
+    }
+
+    invariant every i in 0..pieces.size { pieces[i].is_on_the_foam(foam, stack.size) }
+    invariant every i in 0..pieces.size {
+      every j in 0..pieces.size {
+        if i != j and pieces[i].spot is some(spot) {
+          pieces[j].leaves_room(foam, spot.tray, pieces[i].box())
+        }
+      }
+    }
+
+    invariant every tray in 0..stack.size { pieces.any(piece => piece.is_on(tray)) }
+    invariant every k in 0..step {
+      every tray: Size, box: Box {
+        if was_free_for(fittings, pieces, foam, order[k], tray, box) {
+          pieces[order[k]].is_no_worse(tray, box)
+        }
+      }
+    }
+
+    // The trays hold those parts' boxes, and no others.
+    invariant every tray in stack { tray.foam == foam }
+    invariant every i in 0..pieces.size {
+      if pieces[i].spot is some(spot) { stack[spot.tray].boxes.has(pieces[i].box()) }
+    }
+
+    invariant every tray in 0..stack.size {
+      every box in stack[tray].boxes {
+        any i in 0..pieces.size { pieces[i].is_on(tray) and pieces[i].box() == box }
+      }
+    }
+
+    // So the search below misses no spot that the rules call free.
+    prove every i in 0..pieces.size {
+      if pieces[i].spot is not none { is_laid_before(fittings, i, at) }
+    }
+
+    prove every tray: Size, box: Box {
+      if was_free_for(fittings, pieces, foam, at, tray, box) { is_free_on(stack, foam, tray, box) }
+    }
+
+    fitting = fittings[at]
+    placed = fitting.placement else continue
+    (length, width) = placed.cutout.shape.box_size()
+    (tray, box) = find_room(stack, foam, length, width) else continue
+    if tray == stack.size { stack.push(Tray(foam)) }
+    stack[tray].add(box)
+    pieces[at] = Piece {
+      fitting: if box.length == length { fitting } else { fitting.crosswise() },
+      spot: Spot { tray, x: box.x, y: box.y },
+    }
+  }
+
+  Layout { foam, tray_count: stack.size, pieces }
+}
+
+// The parts' places in the kit, with the largest box first and ties in the kit's order.
+fn laying_order(fittings: [Fitting]) -> List<Int> {
+  claim result.size == fittings.size
+  claim every at in result { 0 <= at < fittings.size }
+  claim every at in 0..fittings.size { result.has(at) }
+  claim every j in 0..result.size {
+    every i in 0..j { is_laid_before(fittings, result[i], result[j]) }
+  }
+
+  List.filled_by(fittings.size, at => at).sorted_by(at => (-box_area(fittings[at]), at))
+}
+
+fn box_area(fitting: Fitting) -> Int {
+  claim result == area(fitting)
+
+  placed = fitting.placement else return 0
+  (length, width) = placed.cutout.shape.box_size()
+  length * width
+}
+
+// The first tray that has a free spot, and that spot. The tray after the last is a new one.
+fn find_room(stack: [Tray], foam: Foam, length: Length, width: Length) -> (Size, Box)? {
+  proved require every tray in stack { tray.foam == foam }
+  claim (result is not none) == fits_either_way(length, width, foam)
+  claim if result is some((at, best)) {
+    at <= stack.size and best.has_sides(length, width) and is_free_on(stack, foam, at, best)
+  }
+
+  claim every tray: Size, box: Box {
+    if box.has_sides(length, width) and is_free_on(stack, foam, tray, box) {
+      result is some((at, best)) and (at < tray or (at == tray and best.is_no_worse(box)))
+    }
+  }
+
+  spec corner = Box { x: foam.wall, y: foam.wall, length, width }
+  prove fits_either_way(length, width, foam)
+    == (Tray(foam).is_free(corner)
+      or Tray(foam).is_free(Box { ..corner, length: width, width: length }))
+  on_new_tray = try Tray(foam).best_spot(length, width)
+  for at, tray in stack {
+    if tray.best_spot(length, width) is some(box) { return (at, box) }
+  }
+
+  (stack.size, on_new_tray)
+}
+
+spec fn is_free_on(stack: [Tray], foam: Foam, tray: Size, box: Box) -> Bool {
+  if tray < stack.size { stack[tray].is_free(box) } else { foam.holds(box) }
+}
+
 // What a part's pocket measures along X and along Y, going by the shape that the sheet prints.
 spec fn sides(fitting: Fitting) -> (Length, Length) {
   placed = fitting.placement else return (1, 1)
@@ -98,102 +235,6 @@ spec fn Piece.is_no_worse(self, tray: Int, box: Box) -> Bool {
   @spot is some(spot) and (spot.tray < tray or (spot.tray == tray and @box().is_no_worse(box)))
 }
 
-pub fn lay_out(fittings: [Fitting], foam: Foam) -> Layout {
-  // Every part is there exactly once, with the cutout that it was given.
-  claim result.foam == foam and result.pieces.size == fittings.size
-  claim every i in 0..fittings.size { result.pieces[i].is_for(fittings[i]) }
-
-  // It's on a tray just if its pocket fits an empty one.
-  claim every i in 0..fittings.size {
-    (result.pieces[i].spot is not none) == fits_empty_tray(fittings[i], foam)
-  }
-
-  // No part had a better spot, on its own tray or an earlier one, among those laid before it.
-  claim every i in 0..fittings.size {
-    every tray: Size, box: Box {
-      if was_free_for(fittings, result.pieces, foam, i, tray, box) {
-        result.pieces[i].is_no_worse(tray, box)
-      }
-    }
-  }
-
-  // No tray is empty.
-  claim every tray in 0..result.tray_count { result.pieces.any(piece => piece.is_on(tray)) }
-
-  var pieces = fittings.map(fitting => Piece { fitting, spot: none })
-  var stack = List<Tray>()
-  order = laying_order(fittings)
-  for step, at in order {
-    invariant pieces.size == fittings.size and stack.size <= step
-    invariant every tray in stack { tray.foam == foam }
-    invariant every i in 0..pieces.size { pieces[i].is_for(fittings[i]) }
-    invariant every i in 0..pieces.size {
-      (pieces[i].spot is not none) == (order[..step].has(i) and fits_empty_tray(fittings[i], foam))
-    }
-
-    invariant every i in 0..pieces.size { pieces[i].is_on_the_foam(foam, stack.size) }
-    invariant every i in 0..pieces.size {
-      if pieces[i].spot is some(spot) { stack[spot.tray].boxes.has(pieces[i].box()) }
-    }
-
-    invariant every i in 0..pieces.size {
-      every j in 0..pieces.size {
-        if i != j and pieces[i].spot is some(spot) {
-          pieces[j].leaves_room(foam, spot.tray, pieces[i].box())
-        }
-      }
-    }
-
-    invariant every tray in 0..stack.size { pieces.any(piece => piece.is_on(tray)) }
-    invariant every tray in 0..stack.size {
-      every box in stack[tray].boxes {
-        any i in 0..pieces.size { pieces[i].is_on(tray) and pieces[i].box() == box }
-      }
-    }
-
-    invariant every k in 0..step {
-      every tray: Size, box: Box {
-        if was_free_for(fittings, pieces, foam, order[k], tray, box) {
-          pieces[order[k]].is_no_worse(tray, box)
-        }
-      }
-    }
-
-    prove every i in 0..pieces.size {
-      if pieces[i].spot is not none { is_laid_before(fittings, i, at) }
-    }
-
-    prove every tray: Size, box: Box {
-      if was_free_for(fittings, pieces, foam, at, tray, box) { is_free_on(stack, foam, tray, box) }
-    }
-
-    fitting = fittings[at]
-    placed = fitting.placement else continue
-    (length, width) = placed.cutout.shape.box_size()
-    (tray, box) = find_room(stack, foam, length, width) else continue
-    if tray == stack.size { stack.push(Tray(foam)) }
-    stack[tray].add(box)
-    pieces[at] = Piece {
-      fitting: if box.length == length { fitting } else { fitting.crosswise() },
-      spot: Spot { tray, x: box.x, y: box.y },
-    }
-  }
-
-  Layout { foam, tray_count: stack.size, pieces }
-}
-
-// The parts' places in the kit, with the largest box first and ties in the kit's order.
-fn laying_order(fittings: [Fitting]) -> List<Int> {
-  claim result.size == fittings.size
-  claim every at in result { 0 <= at < fittings.size }
-  claim every at in 0..fittings.size { result.has(at) }
-  claim every j in 0..result.size {
-    every i in 0..j { is_laid_before(fittings, result[i], result[j]) }
-  }
-
-  List.filled_by(fittings.size, at => at).sorted_by(at => (-box_area(fittings[at]), at))
-}
-
 spec fn is_laid_before(fittings: [Fitting], i: Int, j: Int) -> Bool {
   if not (0 <= i < fittings.size and 0 <= j < fittings.size) { return false }
   area(fittings[i]) > area(fittings[j]) or (area(fittings[i]) == area(fittings[j]) and i < j)
@@ -201,42 +242,4 @@ spec fn is_laid_before(fittings: [Fitting], i: Int, j: Int) -> Bool {
 
 spec fn area(fitting: Fitting) -> Int {
   if fitting.placement is none { 0 } else { sides(fitting).0 * sides(fitting).1 }
-}
-
-fn box_area(fitting: Fitting) -> Int {
-  claim result == area(fitting)
-
-  placed = fitting.placement else return 0
-  (length, width) = placed.cutout.shape.box_size()
-  length * width
-}
-
-// The first tray that has a free spot, and that spot. The tray after the last is a new one.
-fn find_room(stack: [Tray], foam: Foam, length: Length, width: Length) -> (Size, Box)? {
-  proved require every tray in stack { tray.foam == foam }
-  claim (result is not none) == fits_either_way(length, width, foam)
-  claim if result is some((at, best)) {
-    at <= stack.size and best.has_sides(length, width) and is_free_on(stack, foam, at, best)
-  }
-
-  claim every tray: Size, box: Box {
-    if box.has_sides(length, width) and is_free_on(stack, foam, tray, box) {
-      result is some((at, best)) and (at < tray or (at == tray and best.is_no_worse(box)))
-    }
-  }
-
-  spec corner = Box { x: foam.wall, y: foam.wall, length, width }
-  prove fits_either_way(length, width, foam)
-    == (Tray(foam).is_free(corner)
-      or Tray(foam).is_free(Box { ..corner, length: width, width: length }))
-  on_new_tray = try Tray(foam).best_spot(length, width)
-  for at, tray in stack {
-    if tray.best_spot(length, width) is some(box) { return (at, box) }
-  }
-
-  (stack.size, on_new_tray)
-}
-
-spec fn is_free_on(stack: [Tray], foam: Foam, tray: Size, box: Box) -> Bool {
-  if tray < stack.size { stack[tray].is_free(box) } else { foam.holds(box) }
 }

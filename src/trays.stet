@@ -148,7 +148,7 @@ spec fn meets(x: Int, y: Int, length: Int, width: Int, other: Box, wall: Int) ->
 fn Tray.lowest_ys(self, xs: [Int], length: Length, width: Length) -> List<Int> {
   proved require is_rising(xs)
   claim result.size == xs.size
-  claim every i in 0..xs.size { @foam.wall <= result[i] <= 3 * 2_147_483_647 }
+  claim every i in 0..xs.size { @foam.wall <= result[i] <= 3 * 2_147_483_647 }  // No overflow.
   claim every i in 0..xs.size {
     every box in @boxes { not meets(xs[i], result[i], length, width, box, @foam.wall) }
   }
