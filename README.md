@@ -3,7 +3,7 @@
 Picks a foam cutout for each part of a tool kit, and prints the cut sheet. Each part gets the
 smallest cutout that leaves 3 mm on every side, turned if need be. The cutouts come from a catalog
 that a C library keeps (cutcat/). If that library crashes, foamfit reloads the catalog and carries
-on.
+on. Given a tray's size, it also says where each pocket goes.
 
     stet release -o out/foamfit    # needs a C compiler; ship the whole of out/
     out/foamfit testdata/catalog.txt testdata/kit.csv
@@ -22,6 +22,47 @@ hacksaw  420.0 x 130.0
 
 Sizes are length x width, and a part is centred in its cutout. Turn is in degrees, and at 0 the
 part's length lies along the cutout's length.
+
+## Trays
+    out/foamfit testdata/catalog.txt testdata/kit.csv --tray 3000x2000
+
+```
+Placed: 3 parts on 1 tray (300.0 x 200.0 mm, walls 10.0 mm)
+
+Tray 1: 3 parts
+Part          Size (mm)     Turn  Cutout  Shape (mm)              X (mm)  Y (mm)
+pliers        100.0 x 40.0    90     101  rectangle 46.0 x 106.0   240.0    10.0
+screwdriver   210.0 x 30.0     0     102  rectangle 220.0 x 40.0    10.0    10.0
+tape measure  40.0 x 30.0      0     201  circle 56.0               10.0    60.0
+
+Too large for the tray: 0 parts
+
+Too large: 1 part
+Part     Size (mm)
+hacksaw  420.0 x 130.0
+```
+
+`--tray` gives the foam's length and width. `--wall` gives the least foam to leave around a pocket,
+and is 100 if it's left out. It needs `--tray`. Each is in tenths of a millimetre, in digits alone,
+from 1 to 2,147,483,647.
+
+Each part gets the same cutout as it does without a tray. Its pocket takes up a box, which is the
+rectangle itself or the square around a circle. X runs along the tray's length and Y along its
+width, and the sheet gives the box's corner with the least X and Y. Shape is the pocket as it lies,
+with its size along X first. Turn is 0 if the part has its clearance with its length along X, and
+otherwise 90.
+
+A spot is free if the box would be at least the wall from each edge, and from each other box along X
+or along Y.
+1. Boxes are laid one at a time, largest area first, with ties in the kit's order.
+2. Each goes on the first tray that has a free spot for it either way round, or starts a new one.
+3. It takes the spot with the least Y, and then the least X. If it can lie both ways there, its
+   longer side goes along X.
+4. If it fits an empty tray neither way round, the part is too large for the tray, even if a larger
+   cutout would have fitted. Its Shape is then as the catalog gives it.
+
+**This won't always use the fewest trays.** A kit of 2,000 pieces takes up to a second or two. The
+time grows with the square of the kit or faster, so 20,000 on one tray take a minute or more.
 
 ## The files
 In both, a size is a whole number of tenths of a millimetre, from 1 to 2,147,483,647. One with
@@ -65,9 +106,16 @@ There's no time limit. If the library hangs, foamfit waits for it.
   isn't 0. The command only gives up otherwise if a file is refused or the sheet can't be written.
 - A kit never gets a sheet if any cell has a line break in it, or if a length, a width or a quantity
   has a decimal point.
+- No pocket is nearer than the wall to another on its tray, or to the tray's edge.
+- On a tray, a part keeps its cutout, and has its clearance with its turn and its pocket as printed.
+  It's only too large for the tray if its pocket fits an empty one neither way round.
+- Each pocket gets the tray, the spot and the way round that the four rules give it, and no tray is
+  empty.
 - Each part that was read from the kit has exactly one row, in the kit's order: under Placed with
-  its own size, turn and cutout, or under Too large if it has no cutout. Each title counts its rows.
-  This stops at the rows' cells, and laying those out in lines and columns is only tested.
+  its own size, turn and cutout, or under Too large if it has no cutout. With `--tray`, a part that
+  has a cutout is under its own tray with its spot, or under Too large for the tray. Each title
+  counts its rows, and the first line then counts the trays and the parts on them. This stops at the
+  rows' cells, and laying those out in lines and columns is only tested.
 - A run that exits with 0 has printed that sheet once, and nothing else, on standard output. `--help`
   is the exception.
 
@@ -79,6 +127,8 @@ asked for, and each size is in range. An answer that isn't counts as a failed tr
   its checksum changes with any cutout's number, shape or size. The checksum has 64 bits, and is
   meant to catch an edit, not a forgery.
 - Giving the library the file that the command line names.
+- Reading `--tray` and `--wall`, and refusing a wrong value.
+- That a kit of 2,000 pieces is laid out in under 10 seconds, on one huge tray or many small ones.
 - Reading the kit's cells into parts: that each line gives as many as its quantity says, at the size
   that's written, and that a refusal names the right line and column.
 - Laying out the table, so that a part takes one line whatever its name.
@@ -86,4 +136,5 @@ asked for, and each size is in range. An answer that isn't counts as a failed tr
 
 The tests kill the real library in the middle of a long kit, and after edits to the catalog as small
 as one bit of a size. They also compare whole sheets with a separate model, for kits of up to
-100,000 parts, quantities of up to 1,000 and sizes of up to 31 bits.
+100,000 parts, quantities of up to 1,000 and sizes of up to 31 bits. On trays, the model's
+kits have up to 150 parts.
