@@ -1,11 +1,15 @@
 # Notes
 
 ## Open questions
-None.
+- **May a round part go in a rectangle?** The ticket "Round parts" gives it the narrowest circle
+  that fits. But SPEC.md and rules 3 and 4 give every part the smallest cutout that fits, and the
+  ticket doesn't set those aside, so they win. A round part gets a rectangle if that has less area
+  than every circle that fits it, or if no circle does. So a 26 mm socket gets a 32 mm square rather
+  than a 40 mm circle. If it should only ever get a circle, those two rules need an exception.
 
 ## Rules that must always hold
 1. Every placed part has at least 3 mm of clearance on each side, turned as the sheet says. On a
-   tray, that's in its pocket as printed.
+   tray, that's in its pocket as printed. A round part has it all the way round.
 2. A part is only ever turned by 0, 90, 180 or 270 degrees.
 3. Each part gets the smallest-area cutout that fits it, and a tie goes to the lower catalog number.
 4. Every part of the kit is on the sheet exactly once: placed, too large, or too large for the
@@ -17,11 +21,15 @@ None.
    says, and at the size that I wrote.
 7. A kit with a line break in a cell, or a decimal point in a size, never gets a sheet.
 8. No pocket is nearer than the wall to another on its tray, or to the tray's edge.
+9. A kit with no round part gets the same sheet as it did before there were round parts.
 
 ## Other rules
-- A catalog has rectangles and circles, and a part is the rectangle of its length and width.
+- A catalog has rectangles and circles. A part is the rectangle of its length and width, or a disc
+  if its width is `round`.
 - A part is centred in a circle, and no point of it is nearer than 3 mm to the wall. So the diameter
-  has to be at least the part's diagonal plus 6 mm.
+  has to be at least the part's diagonal plus 6 mm, or a round part's own diameter plus 6 mm.
+- A round part fits a rectangle whose sides are both at least its diameter plus 6 mm. Its Turn is 0
+  there too, whichever way the pocket lies on a tray.
 - A cutout is a shape to cut, so any number of parts may get it.
 - A lower number wins a tie even if the part has to be turned for it.
   A half turn never helps, so the sheet only ever says 0 or 90.
