@@ -4,6 +4,7 @@ must not panic
 // In tenths of a millimetre. The catalog library keeps its numbers in 32 bits.
 pub type Length = Int where 1 <= it <= 2_147_483_647
 
+// The outline of a cutout, or of a part.
 pub type Shape = rectangle(length: Length, width: Length) | circle(diameter: Length)
 pub data Cutout { number: Int, shape: Shape }
 

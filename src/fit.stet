@@ -5,7 +5,7 @@ import ./cutouts { Cutout, Length, Shape }
 
 const clearance = 30  // 3 mm, on each side.
 
-pub data Part { name: Text, length: Length, width: Length }
+pub data Part { name: Text, shape: Shape }
 
 // Unturned, a part's length lies along its cutout's length.
 pub table Turn   | degrees: Int | is_sideways: Bool {
@@ -17,15 +17,24 @@ pub table Turn   | degrees: Int | is_sideways: Bool {
 
 claim every turn: Turn { turn.degrees is 0 | 90 | 180 | 270 }
 
-// What the turned part measures along its cutout's length, and across it.
-fn Part.footprint(self, turn: Turn) -> (Length, Length) {
-  if turn.is_sideways { (@width, @length) } else { (@length, @width) }
+// The turned part's outline, whose length is along its cutout's length.
+fn Part.footprint(self, turn: Turn) -> Shape {
+  match @shape {
+    :rectangle(length, width) => if turn.is_sideways { :rectangle(width, length) } else { @shape }
+    :circle(_) => @shape
+  }
 }
 
 // The clearance rule, for a part that's centred in the shape and turned by the printed degrees.
 pub spec fn has_clearance(part: Part, turn: Turn, shape: Shape) -> Bool {
-  along = if turn.degrees % 180 == 0 { part.length } else { part.width }
-  across = if turn.degrees % 180 == 0 { part.width } else { part.length }
+  match part.shape {
+    :rectangle(length, width) if turn.degrees % 180 == 0 => clears_rectangle(shape, length, width)
+    :rectangle(length, width) => clears_rectangle(shape, width, length)
+    :circle(diameter) => clears_disc(shape, diameter)
+  }
+}
+
+spec fn clears_rectangle(shape: Shape, along: Length, across: Length) -> Bool {
   match shape {
     :rectangle(length, width) => length - along >= 2 * 30 and width - across >= 2 * 30
     :circle(diameter) => diameter >= 2 * 30
@@ -33,18 +42,24 @@ pub spec fn has_clearance(part: Part, turn: Turn, shape: Shape) -> Bool {
   }
 }
 
+spec fn clears_disc(shape: Shape, across: Length) -> Bool {
+  match shape {
+    :rectangle(length, width) => length - across >= 2 * 30 and width - across >= 2 * 30
+    :circle(diameter) => diameter - across >= 2 * 30
+  }
+}
+
 fn Part.fits(self, turn: Turn, shape: Shape) -> Bool {
   claim result == has_clearance(self, turn, shape)
 
-  (along, across) = @footprint(turn)
-  match shape {
-    :rectangle(_, _) => shape.is_at_least(along + 2 * clearance, across + 2 * clearance)
-    :circle(diameter) => {
-      // The corners are nearest to the wall, so it's the diagonal that has to fit.
-      room = diameter - 2 * clearance
-      room >= 0 and along * along + across * across <= room * room
-    }
+  (along, across) = @footprint(turn).box_size()
+  if @shape is :rectangle(_, _) and shape is :circle(diameter) {
+    // The corners are nearest to the wall, so it's the diagonal that has to fit.
+    room = diameter - 2 * clearance
+    return room >= 0 and along * along + across * across <= room * room
   }
+
+  shape.is_at_least(along + 2 * clearance, across + 2 * clearance)
 }
 
 // The sizes to ask the catalog for, which are the part's footprints with their clearance.
@@ -55,8 +70,9 @@ pub fn Part.sizes_needed(self) -> List<(Length, Length)> {
   }
 
   // No cutout can be larger than a Length.
-  length = Length.of(@length + 2 * clearance) else return []
-  width = Length.of(@width + 2 * clearance) else return []
+  (own_length, own_width) = @shape.box_size()
+  length = Length.of(own_length + 2 * clearance) else return []
+  width = Length.of(own_width + 2 * clearance) else return []
   if length == width { [(length, width)] } else { [(length, width), (width, length)] }
 }
 
@@ -137,12 +153,12 @@ spec fn is_inside(shape: Shape, x: Int, y: Int) -> Bool {
 // sides, and every point of it is still in the cutout.
 pub proof fn part_can_slide(part: Part, turn: Turn, shape: Shape, x: Int, y: Int, slide: Int) {
   require part.fits(turn, shape)
-  require is_inside(:rectangle(part.footprint(turn).0, part.footprint(turn).1), x, y)
+  require is_inside(part.footprint(turn), x, y)
   require -60 <= slide <= 60
   claim is_inside(shape, x + slide, y) and is_inside(shape, x, y + slide)
 
   if shape is :circle(diameter) {
-    (along, across) = part.footprint(turn)
+    (along, across) = part.footprint(turn).box_size()
     point_can_slide(x, y, slide, along, across, diameter)
     point_can_slide(y, x, slide, across, along, diameter)
   }

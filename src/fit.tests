@@ -1,4 +1,6 @@
-fn part(length: Length, width: Length) -> Part { Part { name: "part", length, width } }
+fn part(length: Length, width: Length) -> Part {
+  Part { name: "part", shape: :rectangle(length, width) }
+}
 
 test "exactly 3 mm on each side is enough, and a tenth less isn't" {
   expect part(1000, 400).fits(:unturned, :rectangle(1060, 460))
@@ -83,4 +85,48 @@ test "the catalog is asked for each way that a part can lie" {
   expect part(400, 400).sizes_needed() == [(460, 460)]
   expect part(2_147_483_588, 1).sizes_needed().is_empty()
   expect part(1, 2_147_483_588).sizes_needed().is_empty()
+}
+
+fn disc(diameter: Length) -> Part { Part { name: "disc", shape: :circle(diameter) } }
+
+test "a round part needs exactly 6 mm more than its diameter, however it's turned" {
+  turn = each(Turn.all)
+  expect disc(260).fits(turn, :circle(320)) and disc(260).fits(turn, :rectangle(320, 320))
+  expect not disc(260).fits(turn, each(:circle(319), :rectangle(319, 900), :rectangle(900, 319)))
+}
+
+// The catalog number that a round part of 26 mm gets.
+fn disc_choice(cutouts: [Cutout]) -> Int? {
+  placed = try Fitting.best(disc(260), cutouts).placement
+  expect placed.turn.degrees == 0
+  placed.cutout.number
+}
+
+test "a round part gets the narrowest circle that fits, and of two the lower number" {
+  var cutouts = [
+    cutout(1, :circle(319)),
+    cutout(2, :circle(321)),
+    cutout(4, :circle(320)),
+    cutout(3, :circle(320)),
+  ]
+  if each(false, true) { cutouts.reverse() }
+  expect disc_choice(cutouts) == 3
+}
+
+test "a round part gets a rectangle just if that's the smallest cutout that fits" {
+  square = cutout(1, :rectangle(320, 320))
+  expect disc_choice([square, cutout(2, :circle(361))]) == 2
+  expect disc_choice([square, cutout(2, :circle(362))]) == 1
+  expect disc_choice([square, cutout(2, :circle(319))]) == 1
+  expect disc_choice([cutout(1, :rectangle(2000, 319)), cutout(2, :circle(319))]) is none
+}
+
+test "a round part isn't turned when its cutout is laid the other way round" {
+  expect Fitting.best(disc(260), [cutout(1, :rectangle(320, 900))]).crosswise().placement
+    == Placement { cutout: cutout(1, :rectangle(900, 320)), turn: :unturned }
+}
+
+test "the catalog is asked once for a round part" {
+  expect disc(260).sizes_needed() == [(320, 320)]
+  expect disc(2_147_483_588).sizes_needed().is_empty()
 }

@@ -9,7 +9,12 @@ type Side = Int where 1 <= it <= 2700
 
 test "a kit is fitted as if each part had tried the whole catalog" (sizes: List<(Side, Side)>) {
   every_cutout = sample_fitter().catalog.at_least(1, 1).cutouts
-  parts = sizes.map(size => Part { name: "part", length: size.0, width: size.1 })
+  var parts = List<Part>()
+  for (length, width) in sizes {
+    parts.push(Part { name: "part", shape: :rectangle(length, width) })
+    parts.push(Part { name: "disc", shape: :circle(length) })
+  }
+
   expect sample_fitter().fit_kit(parts).map(fitting => (fitting.part, fitting.placement))
     == parts.map(part => (part, Fitting.best(part, every_cutout).placement))
 }
@@ -30,8 +35,8 @@ Crashing is Catalogs {
 
 fn sample_kit() -> List<Part> {
   [
-    Part { name: "pliers", length: 1000, width: 400 },
-    Part { name: "file", length: 2100, width: 300 },
+    Part { name: "pliers", shape: :rectangle(1000, 400) },
+    Part { name: "file", shape: :rectangle(2100, 300) },
   ]
 }
 

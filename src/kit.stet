@@ -49,7 +49,7 @@ pub fn parse(text: Str) -> List<Part> {
 }
 
 fn Row.pieces(self) -> List<Part> {
-  List.filled(@quantity else 1, Part { name: @name, length: @length, width: @width })
+  List.filled(@quantity else 1, Part { name: @name, shape: :rectangle(@length, @width) })
 }
 
 // Ditto marks in two rows are valid CSV for one long cell, which would swallow the parts between.

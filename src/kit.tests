@@ -1,12 +1,12 @@
 test "each row is a part, even if it repeats another" {
-  wrench = Part { name: "wrench, 10 mm", length: 1400, width: 220 }
+  wrench = Part { name: "wrench, 10 mm", shape: :rectangle(1400, 220) }
   row = "\"wrench, 10 mm\",1400,220\n"
   expect parse("name,length,width\n{row}\n{row}") == [wrench, wrench]
 }
 
 test "a spreadsheet's columns are found by name" {
   expect parse("\u{feff}width, note, name, length\r\n20, spare, bit, 250\r\n,,,\r\n")
-    == [Part { name: "bit", length: 250, width: 20 }]
+    == [Part { name: "bit", shape: :rectangle(250, 20) }]
 }
 
 test "a kit may have no parts" { expect parse("name,length,width\n").is_empty() }
@@ -15,7 +15,7 @@ test "every part that's written is read back, in order" (sizes: List<(Length, Le
   var text = "name,length,width\n", parts = List<Part>()
   for index, (length, width) in sizes {
     text.add("part {index},{length},{width}\n")
-    parts.push(Part { name: "part {index}", length, width })
+    parts.push(Part { name: "part {index}", shape: :rectangle(length, width) })
   }
 
   expect parse(text) == parts
@@ -91,7 +91,7 @@ test "a size is read as it's written, or refused if it has a point" (size: Lengt
   header = "note,{across},name, {column}\t\n"
   (length, width) = if column == "length" { (size, other) } else { (other, size) }
   expect parse("{header}rev 2.0,{other},bit 5.5,{size}\n")
-    == [Part { name: "bit 5.5", length, width }]
+    == [Part { name: "bit 5.5", shape: :rectangle(length, width) }]
 
   written = each("{size}.0", "{size}.000", "{size}.", " {size}.5 ", "\"{size}.0\"", ".{size}")
   expect kit_refusal("{header}\nrev 2.0,{other},bit 5.5,{written}\n")
@@ -114,7 +114,7 @@ test "each line gives its quantity of parts, in order and at its size" (lines: L
     if line.is_after_blank_row { text.add("\n,,,,") }
     text.add("\n{cells.join(",")}")
     for _ in 0..(line.quantity else 1) {
-      parts.push(Part { name, length: line.length, width: line.width })
+      parts.push(Part { name, shape: :rectangle(line.length, line.width) })
     }
   }
 
@@ -157,7 +157,7 @@ test "a heading's capitals change neither the parts nor a refusal" (capitals: [B
   }
 
   top = each("\n\n{header}", "\u{feff}\r\n\r\n {header}\t")
-  bit = Part { name: "Bit", length: 250, width: 20 }
+  bit = Part { name: "Bit", shape: :rectangle(250, 20) }
   expect parse("{top}\nBit,250,20,2\n") == [bit, bit]
   expect kit_refusal("{top}\nBit,250.0,20,2\n") == "length: {point}, on line 4"
   expect kit_refusal("{top}\nBit,250,20.0,2\n") == "width: {point}, on line 4"
@@ -173,5 +173,5 @@ test "a kit that has one of the four headings twice is refused, even if it has n
 
 test "ignored headings may differ by their capitals alone" {
   expect parse("Name,Note,note,length,width\nbit,a,b,250,20\n")
-    == [Part { name: "bit", length: 250, width: 20 }]
+    == [Part { name: "bit", shape: :rectangle(250, 20) }]
 }

@@ -3,7 +3,7 @@ import ./fit { Part }
 
 // Lays out a small part in each of these pockets.
 fn layout_of(shapes: [Shape], length: Length, width: Length) -> Layout {
-  part = Part { name: "bit", length: 20, width: 10 }
+  part = Part { name: "bit", shape: :rectangle(20, 10) }
   fittings = shapes.map(shape => Fitting.best(part, [Cutout { number: 1, shape }]))
   lay_out(fittings, Foam { length, width, wall: 10 })
 }

@@ -121,7 +121,7 @@ fn section(title: Str, columns: [Column], take rows: List<List<Text>>) -> Text {
 fn row(fitting: Fitting) -> List<Text> {
   claim result == expected_row(fitting)
 
-  cells: List<Text> = [fitting.part.name, dimensions(fitting.part.length, fitting.part.width)]
+  cells: List<Text> = [fitting.part.name, part_size(fitting.part.shape)]
   placement = fitting.placement else return cells
   cutout = placement.cutout
   cells + ["{placement.turn.degrees}", "{cutout.number}", describe(cutout.shape)]
@@ -136,6 +136,13 @@ fn piece_row(piece: Piece) -> List<Text> {
   // A pocket that isn't on a tray doesn't lie either way, so its part has no turn.
   if piece.fitting.placement is not none { _ = cells.remove(2) }
   cells
+}
+
+fn part_size(shape: Shape) -> Text {
+  match shape {
+    :rectangle(length, width) => dimensions(length, width)
+    :circle(diameter) => "round {millimetres(diameter)}"
+  }
 }
 
 fn describe(shape: Shape) -> Text {
@@ -163,7 +170,11 @@ spec fn too_large_rows(fittings: [Fitting]) -> List<List<Text>> {
 // so that a slip there can't change both.
 spec fn expected_row(fitting: Fitting) -> List<Text> {
   part = fitting.part
-  size = "{in_mm(part.length)} x {in_mm(part.width)}"
+  size = match part.shape {
+    :rectangle(length, width) => "{in_mm(length)} x {in_mm(width)}"
+    :circle(diameter) => "round {in_mm(diameter)}"
+  }
+
   placed = fitting.placement else return [part.name, size]
   shape = match placed.cutout.shape {
     :rectangle(length, width) => "rectangle {in_mm(length)} x {in_mm(width)}"

@@ -4,7 +4,7 @@ import ./layout { lay_out }
 import ./trays { Foam }
 
 fn fitting(name: Str, length: Length, width: Length) -> Fitting {
-  Fitting.best(Part { name, length, width }, [
+  Fitting.best(Part { name, shape: :rectangle(length, width) }, [
     Cutout { number: 7, shape: :rectangle(465, 1060) },
     Cutout { number: 201, shape: :circle(560) },
   ])
@@ -21,6 +21,24 @@ test "placed parts come first, and then those that are too large" {
     Too large: 1 part
     Part  Size (mm)
     saw   500.0 x 120.5
+
+    """
+}
+
+test "a round part's size is its diameter" {
+  fittings = [260, 501].map(
+    diameter => Fitting.best(Part { name: "socket", shape: :circle(diameter) }, [
+      Cutout { number: 201, shape: :circle(560) },
+    ])
+  )
+  expect format(fittings) == """
+    Placed: 1 part
+    Part    Size (mm)   Turn  Cutout  Shape (mm)
+    socket  round 26.0     0     201  circle 56.0
+
+    Too large: 1 part
+    Part    Size (mm)
+    socket  round 50.1
 
     """
 }
