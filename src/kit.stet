@@ -2,14 +2,34 @@
 import csv
 import system { no_limit }
 import unicode
-import ./cutouts { Length }
+import ./cutouts { Length, Shape }
 import ./fit { Part }
 
-data Row { name: Name, length: Length, width: Length, quantity: Quantity? }
+data Row { name: Name, length: Length, width: Width, quantity: Quantity? }
 type Name = Text where it.chars.any(c => is_visible(c)), "can't be blank"
 type Quantity = Int where 1 <= it <= 1000
 
 Row is csv.Csv
+
+// A number is read first and has its range checked afterwards, so that each has its own message.
+type Width = NumberOrRound
+  where it is not :number(tenths) or Length.of(tenths) is not none, "must be 1 to 2147483647"
+
+type NumberOrRound = number(Int) | round
+
+NumberOrRound is Shown {
+  fn text(self) -> Text {
+    if self is :number(tenths) { "{tenths}" } else { "round" }
+  }
+}
+
+NumberOrRound is FromText {
+  misfit = "must be a whole number, or round"
+
+  fn read(text: Str) -> NumberOrRound? {
+    if text.equals_no_case_ascii("round") { :round } else { :number(try text.to_int()) }
+  }
+}
 
 const padding = ascii_set(" \t")  // This is what `trim_cells` removes.
 
@@ -49,7 +69,12 @@ pub fn parse(text: Str) -> List<Part> {
 }
 
 fn Row.pieces(self) -> List<Part> {
-  List.filled(@quantity else 1, Part { name: @name, shape: :rectangle(@length, @width) })
+  shape: Shape = match @width {
+    :number(width) => :rectangle(@length, width)
+    :round => :circle(@length)
+  }
+
+  List.filled(@quantity else 1, Part { name: @name, shape })
 }
 
 // Ditto marks in two rows are valid CSV for one long cell, which would swallow the parts between.

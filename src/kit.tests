@@ -33,6 +33,15 @@ test refusal {
   "saw,20,-1"         => "width: must be 1 to 2147483647, on line 3"
   "saw,2147483648,20" => "length: must be 1 to 2147483647, on line 3"
   "saw,ten,20"        => "length: must be a whole number, on line 3"
+  "saw,20,2147483648" => "width: must be 1 to 2147483647, on line 3"
+  "saw,20,oval"       => "width: must be a whole number, or round, on line 3"
+  "saw,20,round 20"   => "width: must be a whole number, or round, on line 3"
+  "saw,20,"           => "width: must be a whole number, or round, on line 3"
+  "saw,round,20"      => "length: must be a whole number, on line 3"
+  "saw,round,round"   => "length: must be a whole number, on line 3"
+  "saw,,round"        => "length: is empty, but must be a whole number, on line 3"
+  "saw,0,round"       => "length: must be 1 to 2147483647, on line 3"
+  "saw,26.0,round"    => "length: {point}, on line 3"
   "saw,10.5,20"       => "length: {point}, on line 3"
   " ,10,20"           => "name: can't be blank, on line 3"
   "\u{200b},10,20"    => "name: can't be blank, on line 3"
@@ -96,6 +105,30 @@ test "a size is read as it's written, or refused if it has a point" (size: Lengt
   written = each("{size}.0", "{size}.000", "{size}.", " {size}.5 ", "\"{size}.0\"", ".{size}")
   expect kit_refusal("{header}\nrev 2.0,{other},bit 5.5,{written}\n")
     == "{column}: {point}, on line 3"
+}
+
+test "round matches whatever its capitals and padding" (diameter: Length, capitals: [Bool; 5]) {
+  var word = ""
+  for at, letter in "round".char_list() {
+    word.add(if capitals[at] { "{letter}".upper_ascii() } else { "{letter}" })
+  }
+
+  written = each("{word}", " \t{word}\t ", "\"{word}\"", "\" {word}\t\"")
+  socket = Part { name: "socket", shape: :circle(diameter) }
+  expect parse("name,length,width,quantity\nsocket,{diameter},{written},2\n") == [socket, socket]
+}
+
+// The shape that a row with these two cells gives, unless it's refused.
+fn shape_of(length: Str, width: Str) -> Shape? {
+  parts = parse("name,length,width\nbit,{length},{width}\n") catch _ { return none }
+  parts[0].shape
+}
+
+// A width has a reader of its own, which mustn't take more numbers than a length's, or fewer.
+test "any other width is read just as a length is" (size: Length) {
+  marks = ["", "0", "+", "-", " ", "\t", "\x0c", "\u{a0}", "\"", "_", "e0", "0x", "9999999999"]
+  cell = "{each(marks)}{size}{each(marks)}"
+  expect shape_of("7", cell)?.box_size().1 == shape_of(cell, "7")?.box_size().0
 }
 
 type Pieces = Int where 1 <= it <= 1000

@@ -19,6 +19,7 @@ import ./trays { Foam }
 const default_wall = 100
 
 // Picks a foam cutout for each part of a kit, and prints the cut sheet.
+// For a round part, write its diameter as its length, and the word round as its width.
 data Options {
   catalog: cli.File,  // the cutout catalog
   kit: cli.File,      // a CSV file of name, length and width in tenths of a mm, and any quantity

@@ -40,3 +40,4 @@ expect_text err 'the sheet is incomplete'
 
 expect_exit 0 "$PROGRAM" --help
 expect_text out 'usage: foamfit'
+expect_text out 'the word round as its width'

@@ -1,0 +1,1 @@
+1 circle 2147483647
