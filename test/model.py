@@ -8,6 +8,8 @@ from pathlib import Path
 
 
 def fits(length, width, shape):
+    if width == "round":
+        return all((size - length) / 2 >= 30 for size in shape[1:])
     if shape[0] == "circle":
         return shape[1] / 2 - math.sqrt(length**2 + width**2) / 2 >= 30
     return (shape[1] - length) / 2 >= 30 and (shape[2] - width) / 2 >= 30
@@ -21,9 +23,15 @@ def millimetres(sizes):
     return " x ".join(f"{size / 10:.1f}" for size in sizes)
 
 
+def size_cell(length, width):
+    return f"round {millimetres([length])}" if width == "round" else millimetres((length, width))
+
+
 def choose(catalog, length, width):
     """Returns the catalog number and the turn that a part gets, or None."""
     turns = {0: (length, width), 90: (width, length), 180: (length, width), 270: (width, length)}
+    if width == "round":
+        turns = {0: (length, width)}
     choices = [
         (area(shape), number, degrees)
         for number, shape in catalog.items()
@@ -49,7 +57,7 @@ def section(title, headings, rows):
 def expected_sheet(catalog, kit):
     placed, too_large = [], []
     for name, length, width in kit:
-        part = f"{name} {millimetres((length, width))}"
+        part = f"{name} {size_cell(length, width)}"
         if choice := choose(catalog, length, width):
             number, degrees = choice
             placed.append(f"{part} {degrees} {number} {describe(catalog[number])}")
@@ -92,7 +100,7 @@ def expected_layout(catalog, kit, tray, wall):
                 break
 
     def part(at):
-        return f"{kit[at][0]} {millimetres(kit[at][1:])}"
+        return f"{kit[at][0]} {size_cell(*kit[at][1:])}"
 
     def tray_row(at, box):
         shape = catalog[numbers[at]]
@@ -127,7 +135,14 @@ def expected_layout(catalog, kit, tray, wall):
 
 
 def check(
-    seed, cutout_count, part_count, step=20, numbers=range(10_000), quantities=None, foam=None
+    seed,
+    cutout_count,
+    part_count,
+    step=20,
+    numbers=range(10_000),
+    quantities=None,
+    foam=None,
+    round_share=0,
 ):
     rng = random.Random(seed)
 
@@ -146,15 +161,17 @@ def check(
         for number in rng.sample(numbers, cutout_count)
     }
     kit = [(f"part{index}", part_size(), part_size()) for index in range(part_count)]
+    for at in rng.sample(range(part_count), int(round_share * part_count)):
+        kit[at] = (*kit[at][:2], "round")
 
     lines = [" ".join(map(str, (number, *shape))) for number, shape in catalog.items()]
     Path("catalog").write_text("\n".join(lines))
     if quantities:
         rows = [(*part, rng.choice(quantities)) for part in kit]
         kit = [tuple(part) for *part, quantity in rows for _ in range(quantity or 1)]
-        kit_text = "name,length,width,quantity\n" + "".join("%s,%d,%d,%s\n" % row for row in rows)
+        kit_text = "name,length,width,quantity\n" + "".join("%s,%d,%s,%s\n" % row for row in rows)
     else:
-        kit_text = "name,length,width\n" + "".join("%s,%d,%d\n" % part for part in kit)
+        kit_text = "name,length,width\n" + "".join("%s,%d,%s\n" % part for part in kit)
     Path("kit").write_text(kit_text)
     command = [os.environ["PROGRAM"], "catalog", "kit"]
     if foam:
@@ -198,3 +215,12 @@ for seed in range(400, 404):
 for seed in range(404, 414):
     foam = (2**31 - 1, 2**31 - 1), 8 ** (seed - 404)
     check(seed, cutout_count=60, part_count=60, step=2**27 - 1, foam=foam)
+
+# Round parts among others, with and without trays.
+for seed in range(500, 560):
+    check(seed, cutout_count=seed - 500, part_count=100, round_share=0.5)
+    foam = (1200 - seed % 2, 340 + 20 * (seed % 7)), 20
+    check(seed, cutout_count=40, part_count=30, quantities=["", 1, 4], foam=foam, round_share=0.5)
+for seed in range(560, 570):
+    check(seed, cutout_count=60, part_count=200, step=2**27 - 1, round_share=0.5)
+check(seed=570, cutout_count=10, part_count=100, quantities=[1000], round_share=0.5)
