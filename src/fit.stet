@@ -87,6 +87,8 @@ pub type Fitting { pub readonly part: Part, pub readonly placement: Placement? }
     placed.turn.degrees == if has_clearance(@part, :unturned, placed.cutout.shape) { 0 } else { 90 }
   }
 
+  claim if @part.shape is :circle(_) and @placement is some(placed) { placed.turn.degrees == 0 }
+
 // If the other cutout fits, by any turn, the part is placed, and that cutout isn't a better one.
 pub spec fn Fitting.is_as_good_as(self, other: Cutout) -> Bool {
   every turn: Turn {
@@ -106,6 +108,17 @@ pub fn Fitting.best(part: Part, cutouts: [Cutout]) -> Fitting {
   // A part isn't turned unless it has to be.
   claim if result.placement is some(placed) and placed.turn != :unturned {
     placed.turn == :quarter and not has_clearance(part, :unturned, placed.cutout.shape)
+  }
+
+  // A round part is placed if any circle is 6 mm wider than it. If it gets a circle, that's the
+  // narrowest of those, and then the one with the lowest number.
+  claim every other in cutouts {
+    if part.shape is :circle(own) and other.shape is :circle(offered) and offered >= own + 60 {
+      result.placement is some(placed)
+        and if placed.cutout.shape is :circle(given) {
+          given < offered or (given == offered and placed.cutout.number <= other.number)
+        }
+    }
   }
 
   var best: Placement? = none
@@ -149,25 +162,49 @@ spec fn is_inside(shape: Shape, x: Int, y: Int) -> Bool {
   }
 }
 
-// The harm to rule out is a part that's pinched. One that fits can slide 3 mm toward any of its
-// sides, and every point of it is still in the cutout.
-pub proof fn part_can_slide(part: Part, turn: Turn, shape: Shape, x: Int, y: Int, slide: Int) {
+// The harm to rule out is a part that's pinched. One that fits can slide 3 mm in any direction, and
+// every point of it is still in the cutout.
+pub proof fn part_can_slide(
+  part: Part,
+  turn: Turn,
+  shape: Shape,
+  x: Int,
+  y: Int,
+  slide_x: Int,
+  slide_y: Int,
+) {
   require part.fits(turn, shape)
   require is_inside(part.footprint(turn), x, y)
-  require -60 <= slide <= 60
-  claim is_inside(shape, x + slide, y) and is_inside(shape, x, y + slide)
+  require slide_x * slide_x + slide_y * slide_y <= 60 * 60
+  claim is_inside(shape, x + slide_x, y + slide_y)
 
-  if shape is :circle(diameter) {
-    (along, across) = part.footprint(turn).box_size()
-    point_can_slide(x, y, slide, along, across, diameter)
-    point_can_slide(y, x, slide, across, along, diameter)
+  match shape {
+    :rectangle(_, _) => {
+      side_is_no_longer(slide_x, slide_y, 60)
+      side_is_no_longer(slide_y, slide_x, 60)
+      if part.shape is :circle(own) {
+        side_is_no_longer(x, y, own)
+        side_is_no_longer(y, x, own)
+      }
+    }
+    :circle(diameter) => distances_add_up(x, y, diameter - 60, slide_x, slide_y, 60)
   }
 }
 
-proof fn point_can_slide(x: Int, y: Int, slide: Int, along: Int, across: Int, diameter: Int) {
-  require -along <= x <= along and -across <= y <= across and -60 <= slide <= 60
-  require diameter >= 60 and along * along + across * across <= (diameter - 60) * (diameter - 60)
-  claim (x + slide) * (x + slide) + y * y <= diameter * diameter
+// This is the triangle inequality.
+proof fn distances_add_up(x: Int, y: Int, a: Int, u: Int, v: Int, b: Int) {
+  require a >= 0 and x * x + y * y <= a * a
+  require b >= 0 and u * u + v * v <= b * b
+  claim (x + u) * (x + u) + (y + v) * (y + v) <= (a + b) * (a + b)
 
-  prove along <= diameter - 60
+  spec dot = x * u + y * v
+  spec cross = x * v - y * u
+  prove dot * dot + cross * cross == (x * x + y * y) * (u * u + v * v)
+  product_grows(x * x + y * y, u * u + v * v, a * a, b * b)
+  side_is_no_longer(dot, cross, a * b)
+}
+
+proof fn side_is_no_longer(side: Int, other: Int, most: Int) {
+  require most >= 0 and side * side + other * other <= most * most
+  claim -most <= side <= most
 }
