@@ -87,6 +87,7 @@ pub type Fitting { pub readonly part: Part, pub readonly placement: Placement? }
     placed.turn.degrees == if has_clearance(@part, :unturned, placed.cutout.shape) { 0 } else { 90 }
   }
 
+  // So a round part is never turned.
   claim if @part.shape is :circle(_) and @placement is some(placed) { placed.turn.degrees == 0 }
 
 // If the other cutout fits, by any turn, the part is placed, and that cutout isn't a better one.
@@ -182,10 +183,6 @@ pub proof fn part_can_slide(
     :rectangle(_, _) => {
       side_is_no_longer(slide_x, slide_y, 60)
       side_is_no_longer(slide_y, slide_x, 60)
-      if part.shape is :circle(own) {
-        side_is_no_longer(x, y, own)
-        side_is_no_longer(y, x, own)
-      }
     }
     :circle(diameter) => distances_add_up(x, y, diameter - 60, slide_x, slide_y, 60)
   }
@@ -199,11 +196,14 @@ proof fn distances_add_up(x: Int, y: Int, a: Int, u: Int, v: Int, b: Int) {
 
   spec dot = x * u + y * v
   spec cross = x * v - y * u
+
+  // By Lagrange's identity, the dot product is at most the product of the two distances.
   prove dot * dot + cross * cross == (x * x + y * y) * (u * u + v * v)
   product_grows(x * x + y * y, u * u + v * v, a * a, b * b)
   side_is_no_longer(dot, cross, a * b)
 }
 
+// Neither side of a right triangle is longer than its hypotenuse.
 proof fn side_is_no_longer(side: Int, other: Int, most: Int) {
   require most >= 0 and side * side + other * other <= most * most
   claim -most <= side <= most
