@@ -23,6 +23,17 @@ hacksaw  420.0 x 130.0
 Sizes are length x width, and a part is centred in its cutout. Turn is in degrees, and at 0 the
 part's length lies along the cutout's length.
 
+## Round parts
+For a socket or a roll of tape, write its diameter as the length, and `round` as the width:
+
+    name,length,width,quantity
+    socket 19,260,round,2
+
+Its Size on the sheet is then `round 26.0`, and its Turn is 0. It fits a circle that's at least 6 mm
+wider than it is, and gets the narrowest one, or of two the lower number. But like any part it gets
+the smallest cutout that fits, so **it gets a rectangle if that has less area, or if no circle is
+large enough.** Both sides of the rectangle have to be at least its diameter plus 6 mm.
+
 ## Trays
     out/foamfit testdata/catalog.txt testdata/kit.csv --tray 3000x2000
 
@@ -71,6 +82,8 @@ a decimal point is refused, even `185.0`, so write 185 mm as `1850`.
 - **The catalog** has a line for each cutout, `NUMBER rectangle LENGTH WIDTH` or
   `NUMBER circle DIAMETER`. No two may have the same number, and `#` starts a comment.
 - **The kit** is a CSV file with the headings `name,length,width`, and a row for each part.
+  - A width is a size or the word `round`, whatever its capitals. Any other word is refused, and so
+    is a blank width, or `round` as a length.
   - An optional `quantity` column gives a row from 1 to 1,000 pieces, just as that many copies of
     the row would. Each piece is a part, with its own row on the sheet. A blank quantity is 1, and
     one with a decimal point is refused.
@@ -93,9 +106,10 @@ There's no time limit. If the library hangs, foamfit waits for it.
 | 101 | The library crashed while it was first loading the catalog. There's no sheet. |
 
 ## What's proved
-- A placed part has at least 3 mm of clearance on each side, at the turn that it's given. It can
-  slide 3 mm toward any side and stay in its cutout.
-- A turn is 0, 90, 180 or 270 degrees, and a part is only turned if its cutout needs that.
+- A placed part has at least 3 mm of clearance on each side, at the turn that it's given, and a
+  round one has it all the way round. Either can slide 3 mm in any direction and stay in its cutout.
+- A turn is 0, 90, 180 or 270 degrees, and a part is only turned if its cutout needs that. A round
+  part's is always 0.
 - Each part of a kit gets the catalog's smallest cutout that fits, with ties going to the lower
   number, and it's only too large if none fits by any turn. That holds as long as the library's lists
   are true to the catalog's file, which is only tested. A part only gets a cutout that was listed.
@@ -130,11 +144,13 @@ asked for, and each size is in range. An answer that isn't counts as a failed tr
 - Reading `--tray` and `--wall`, and refusing a wrong value.
 - That a kit of 2,000 pieces is laid out in under 10 seconds, on one huge tray or many small ones.
 - Reading the kit's cells into parts: that each line gives as many as its quantity says, at the size
-  that's written, and that a refusal names the right line and column.
+  that's written, round just if its width says so, and that a refusal names the right line and
+  column.
+- That a kit with no round part gets the sheet that it did before there were round parts.
 - Laying out the table, so that a part takes one line whatever its name.
 - Carrying on after a crash, trying each question five times, and which exit code each error gets.
 
 The tests kill the real library in the middle of a long kit, and after edits to the catalog as small
 as one bit of a size. They also compare whole sheets with a separate model, for kits of up to
-100,000 parts, quantities of up to 1,000 and sizes of up to 31 bits. On trays, the model's
-kits have up to 150 parts.
+100,000 parts, quantities of up to 1,000 and sizes of up to 31 bits, with round parts and without. On
+trays, the model's kits have up to 150 parts.
