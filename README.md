@@ -30,9 +30,9 @@ For a socket or a roll of tape, write its diameter as the length, and `round` as
     socket 19,260,round,2
 
 Its Size on the sheet is then `round 26.0`, and its Turn is 0. It fits a circle that's at least 6 mm
-wider than it is, and gets the narrowest one, or of two the lower number. But like any part it gets
-the smallest cutout that fits, so **it gets a rectangle if that has less area, or if no circle is
-large enough.** Both sides of the rectangle have to be at least its diameter plus 6 mm.
+wider than it is, and gets the narrowest, with a tie going to the lower number. But like any part it
+gets the smallest cutout that fits, so **it gets a rectangle if that has less area, or if no circle
+is large enough.** Both sides of the rectangle have to be at least its diameter plus 6 mm.
 
 ## Trays
     out/foamfit testdata/catalog.txt testdata/kit.csv --tray 3000x2000
