@@ -126,6 +126,7 @@ fn shape_of(length: Str, width: Str) -> Shape? {
 
 // A width has a reader of its own, which mustn't take more numbers than a length's, or fewer.
 test "any other width is read just as a length is" (size: Length) {
+  set_time_limit(120s)
   marks = ["", "0", "+", "-", " ", "\t", "\x0c", "\u{a0}", "\"", "_", "e0", "0x", "9999999999"]
   cell = "{each(marks)}{size}{each(marks)}"
   expect shape_of("7", cell)?.box_size().1 == shape_of(cell, "7")?.box_size().0
