@@ -106,48 +106,55 @@ There's no time limit. If the library hangs, foamfit waits for it.
 | 101 | The library crashed while it was first loading the catalog. There's no sheet. |
 
 ## What's proved
+These start from the parts as they were read from the kit. Reading them is only tested.
+
+Cutouts:
 - A placed part has at least 3 mm of clearance on each side, at the turn that it's given, and a
   round one has it all the way round. Either can slide 3 mm in any direction and stay in its cutout.
 - A turn is 0, 90, 180 or 270 degrees, and a part is only turned if its cutout needs that. A round
   part's is always 0.
-- Each part of a kit gets the catalog's smallest cutout that fits, with ties going to the lower
-  number, and it's only too large if none fits by any turn. That holds as long as the library's lists
-  are true to the catalog's file, which is only tested. A part only gets a cutout that was listed.
-- Any two shapes compare as their true areas do, even a circle and a rectangle. The proof takes
-  pi's first 45 decimal places as given.
-- Every list that a sheet rests on has the checksum that the catalog had at the start, before any
-  reload. If one doesn't, or the library gives no answer, nothing is printed and the exit code
-  isn't 0. The command only gives up otherwise if a file is refused or the sheet can't be written.
-- A kit never gets a sheet if any cell has a line break in it, or if a length, a width or a quantity
-  has a decimal point.
+- Each part gets the smallest cutout that fits, of those that the C library lists, with ties going
+  to the lower number. It's only too large if none fits by any turn. That the library lists the
+  right cutouts is only tested.
+- Areas are compared exactly, even a circle's with a rectangle's. The proof takes pi's first 45
+  decimal places as given.
+
+Trays:
 - No pocket is nearer than the wall to another on its tray, or to the tray's edge.
 - On a tray, a part keeps its cutout, and has its clearance with its turn and its pocket as printed.
   It's only too large for the tray if its pocket fits an empty one neither way round.
-- Each pocket gets the tray, the spot and the way round that the four rules give it, and no tray is
-  empty.
-- Each part that was read from the kit has exactly one row, in the kit's order: under Placed with
-  its own size, turn and cutout, or under Too large if it has no cutout. With `--tray`, a part that
-  has a cutout is under its own tray with its spot, or under Too large for the tray. Each title
-  counts its rows, and the first line then counts the trays and the parts on them. This stops at the
-  rows' cells, and laying those out in lines and columns is only tested.
-- A run that exits with 0 has printed that sheet once, and nothing else, on standard output. `--help`
-  is the exception.
+- Each pocket gets the tray, the spot and the way round that the four rules under Trays give it, and
+  no tray is empty.
+
+The sheet:
+- Each part has exactly one row, in the right section, with its own name and size and any turn,
+  cutout and spot. Each section keeps the kit's order, and the counts of parts and trays are right.
+- Given a valid command line, a run that exits with 0 has printed that sheet once, and nothing else,
+  on standard output. `--help` prints the help instead.
+- A kit never gets a sheet if any cell has a line break in it, or if a length, a width or a quantity
+  has a decimal point.
+- A sheet only uses answers from a catalog that has the same checksum as at the start. If a reloaded
+  one has another, or the command gives up on the library, there's no sheet and the exit code
+  isn't 0.
 
 **Checked on every call,** in a release: each cutout that the library lists is at least the size
 asked for, and each size is in range. An answer that isn't counts as a failed try.
 
 **Only tested:**
+- That a valid catalog and kit get a sheet at all. The proofs would let the command refuse a good
+  file, or give up on a library that works.
 - The C library: reading the catalog, listing all of its cutouts of a size and no others, and that
   its checksum changes with any cutout's number, shape or size. The checksum has 64 bits, and is
   meant to catch an edit, not a forgery.
 - Giving the library the file that the command line names.
-- Reading `--tray` and `--wall`, and refusing a wrong value.
+- Reading `--tray` and `--wall`, and refusing a wrong command line.
 - That a kit of 2,000 pieces is laid out in under 10 seconds, on one huge tray or many small ones.
 - Reading the kit's cells into parts: that each line gives as many as its quantity says, at the size
   that's written, round just if its width says so, and that a refusal names the right line and
   column.
 - That a kit with no round part gets the sheet that it did before there were round parts.
-- Laying out the table, so that a part takes one line whatever its name.
+- Laying out the table: that each column has the right heading, such as X or Y, and that a part
+  takes one line whatever its name.
 - Carrying on after a crash, trying each question five times, and which exit code each error gets.
 
 The tests kill the real library in the middle of a long kit, and after edits to the catalog as small
