@@ -172,6 +172,7 @@ spec fn have_no_point(headings: [List<u8>], rows: [List<List<u8>>]) -> Bool {
 }
 
 spec fn is_number_heading(heading: [u8]) -> Bool {
-  word = heading.trim_chars(ascii_set(" \t")).lower_ascii()
+  text = heading.utf8() else return false
+  word = Text.from_chars(text.char_list().filter(is_visible)).lower_ascii()
   word == "length" or word == "width" or word == "quantity"
 }

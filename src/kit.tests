@@ -209,3 +209,45 @@ test "ignored headings may differ by their capitals alone" {
   expect parse("Name,Note,note,length,width\nbit,a,b,250,20\n")
     == [Part { name: "bit", shape: :rectangle(250, 20) }]
 }
+
+// All that a kit gives, which is its parts or why it's refused.
+fn outcome(text: Str) -> Text {
+  parts = parse(text) catch e { return "{e}" }
+  "{parts}"
+}
+
+test "a kit is read as if its headings were just what can be seen" (marks: List<(u8, u8)>) {
+  (header, row) = each(
+    ("quantity,name,length,width", "3,bit,250,20"),
+    ("name,length,width,Quantity", "bit,250,20,1.000"),
+    ("length,width,name", "25.0,20,bit"),
+    ("length,width,name", "250,2.0,bit"),
+    ("name,length,width,qty,Quantity (pcs)", "bit,250,20,3,2.5"),
+    ("name,length,width,quantity,Quantity", "bit,250,20,1,3"),
+    ("name,length,width,Name", "bit,250,20,saw"),
+  )
+
+  var written = header.char_list()
+  for (at, pick) in marks {
+    written.insert(Int(at) % (written.size + 1), unseen_text([pick]).char_list()[0])
+  }
+
+  top = each("", "\u{feff}")
+  expect outcome("{top}{Text.from_chars(written)}\n{row}\n") == outcome("{header}\n{row}\n")
+}
+
+// A character is left out of a heading just if it's blank as a name.
+fn expect_same_in_name_and_heading(c: Char) {
+  if c is '"' | '\n' | '\r' { return }  // These have their own tests.
+  is_blank = kit_refusal("name,length,width\n\"{c}\",250,20\n") != "it was read"
+  expect parse("name,length,width,\"quan{c}tity\"\nbit,250,20,3\n").size
+    == if is_blank { 3 } else { 1 }
+}
+
+test "a heading leaves out each character that a name counts as blank" {
+  for code in 0..0x11_0000 {
+    if Char.of(u32(code)) is some(c) and not is_visible(c) { expect_same_in_name_and_heading(c) }
+  }
+}
+
+test "a heading keeps any character that is seen" (c: Char) { expect_same_in_name_and_heading(c) }
