@@ -21,7 +21,9 @@
    says, and at the size that I wrote.
 7. A kit with a line break in a cell, or a decimal point in a size, never gets a sheet.
 8. No pocket is nearer than the wall to another on its tray, or to the tray's edge.
-9. A kit with no round part gets the same sheet as it did before there were round parts.
+9. A kit with no round part gets the same sheet as it did before there were round parts, if
+   that sheet was right and the kit doesn't have a heading twice.
+10. A heading that reads as one of the four is never ignored.
 
 ## Other rules
 - A catalog has rectangles and circles. A part is the rectangle of its length and width, or a disc
@@ -43,7 +45,9 @@
 - A quantity of only spaces or tabs is blank. Like a size, it takes no thousands separator, so
   `"1,000"` is refused.
 - Two ignored columns can't have exactly the same heading, unless it's empty. `Note` and `note` are
-  fine.
+  fine, and so are two that differ by an invisible character.
+- A quoted heading has to have all of its characters inside the quotes, even invisible ones. So a
+  second byte-order mark before a quote is refused as bad CSV.
 - In both files, a line ends in LF or CR LF. A file whose lines end in CR alone is refused. The
   last line needs no line end.
 - An empty catalog is valid, and makes every part too large.

@@ -87,8 +87,9 @@ a decimal point is refused, even `185.0`, so write 185 mm as `1850`.
   - An optional `quantity` column gives a row from 1 to 1,000 pieces, just as that many copies of
     the row would. Each piece is a part, with its own row on the sheet. A blank quantity is 1, and
     one with a decimal point is refused.
-  - Those four headings match in any order, whatever their capitals, and a kit that has one of them
-    twice is refused. Any other heading is ignored, even `qty`.
+  - Those four headings match in any order, whatever their capitals, and by their visible characters
+    alone: spaces and invisible characters are left out, wherever they are. A kit that has one of
+    them twice is refused. Any other heading is ignored, even `qty` or `Quantity (pcs)`.
   - A row is one line. A kit is refused if any cell has a line break in it, even a heading or a
     note, since a long note can't be told from two ditto marks (`"`) with parts between them.
 
@@ -132,7 +133,8 @@ The sheet:
 - Given a valid command line, a run that exits with 0 has printed that sheet once, and nothing else,
   on standard output. `--help` prints the help instead.
 - A kit never gets a sheet if any cell has a line break in it, or if a length, a width or a quantity
-  has a decimal point.
+  has a decimal point, even under a heading with invisible characters in it. Which characters are
+  invisible is only tested.
 - A sheet only uses answers from a catalog that has the same checksum as at the start. If a reloaded
   one has another, or the command gives up on the library, there's no sheet and the exit code
   isn't 0.
@@ -152,6 +154,7 @@ asked for, and each size is in range. An answer that isn't counts as a failed tr
 - Reading the kit's cells into parts: that each line gives as many as its quantity says, at the size
   that's written, round just if its width says so, and that a refusal names the right line and
   column.
+- That a heading which reads as one of the four is never ignored.
 - That a kit with no round part gets the sheet that it did before there were round parts.
 - Laying out the table: that each column has the right heading, such as X or Y, and that a part
   takes one line whatever its name.

@@ -31,8 +31,6 @@ NumberOrRound is FromText {
   }
 }
 
-const padding = ascii_set(" \t")  // This is what `trim_cells` removes.
-
 pub table NumberColumn | rule: Str {
   length               | "a size is a whole number of tenths of a millimetre"
   width                | "a size is a whole number of tenths of a millimetre"
@@ -131,7 +129,9 @@ fn number_column(heading: Str) -> NumberColumn? {
   NumberColumn.from_name(column_name(heading))
 }
 
-fn column_name(heading: Str) -> Text { heading.trim_chars(padding).lower_ascii() }
+fn column_name(heading: Str) -> Text {
+  Text.from_chars(heading.char_list().filter(is_visible)).lower_ascii()
+}
 
 // Spells Row's own headings as `csv.decode` needs them, which then refuses one that's there twice.
 // The others stay as they are, so that `Note` and `note` don't clash.
