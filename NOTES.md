@@ -1,12 +1,5 @@
 # Notes
 
-## Open questions
-- **May a round part go in a rectangle?** The ticket "Round parts" gives it the narrowest circle
-  that fits. But SPEC.md and rules 3 and 4 give every part the smallest cutout that fits, and the
-  ticket doesn't set those aside, so they win. A round part gets a rectangle if that has less area
-  than every circle that fits it, or if no circle does. So a 26 mm socket gets a 32 mm square rather
-  than a 40 mm circle. If it should only ever get a circle, those two rules need an exception.
-
 ## Rules that must always hold
 1. Every placed part has at least 3 mm of clearance on each side, turned as the sheet says. On a
    tray, that's in its pocket as printed. A round part has it all the way round.
