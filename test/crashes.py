@@ -2,10 +2,11 @@
 """Crashes the real catalog library under the built program, $PROGRAM. It runs in an empty folder."""
 import os
 import re
-import signal
 import subprocess
 import time
 from pathlib import Path
+
+from library import crash_library
 
 PROGRAM = os.environ["PROGRAM"]
 CATALOG = "".join(f"{n} rectangle {100 + 7 * n} {2200 - 7 * n}\n" for n in range(300))
@@ -34,23 +35,6 @@ def finish(program, kit, crashes_meanwhile=0, parts=KIT):
     # A development build adds a note about how long its checks take.
     errors = re.sub(r"note: Testing a `guarded claim`.*\n", "", Path("err").read_text())
     return code, Path("out").read_text(), errors
-
-
-def children(pid):
-    lists = Path(f"/proc/{pid}/task").glob("*/children")
-    return [int(child) for path in lists for child in path.read_text().split()]
-
-
-def crash_library(program):
-    """Ends the library's process, and returns whether there was one."""
-    try:
-        # The program's own child only starts the library's processes.
-        libraries = [pid for starter in children(program.pid) for pid in children(starter)]
-        for pid in libraries:
-            os.kill(pid, signal.SIGKILL)
-        return bool(libraries)
-    except (FileNotFoundError, ProcessLookupError):
-        return False  # The program has just finished.
 
 
 os.mkfifo("kit")

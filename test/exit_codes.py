@@ -1,0 +1,53 @@
+#!/usr/bin/env python3
+"""Checks the exit code of the built program, $PROGRAM, when the library fails at an awkward time."""
+import os
+import subprocess
+from pathlib import Path
+from signal import SIGSEGV, SIGSTOP
+
+from library import crash_library
+
+TRAY = ["--tray", "4250x2840"]
+HEADINGS = "name,length,width,quantity\n"
+
+Path("catalog").write_text("101 rectangle 1060 460\n102 rectangle 400 2200\n")
+Path("kit").write_text(HEADINGS + "pliers,1000,400,1000\nscrewdriver,2100,300,1000\n")
+
+# Its sheet is too large for a pipe, so the program can't finish until that's been read.
+Path("wordy-kit").write_text(HEADINGS + "pliers" * 1000 + ",1000,400,1000\n")
+
+
+def start(*arguments):
+    command = [os.environ["PROGRAM"], "catalog", *arguments]
+    return subprocess.Popen(command, bufsize=0, stdout=subprocess.PIPE, stderr=subprocess.PIPE)
+
+
+def finish(program, printed=b""):
+    """Returns the program's exit code, all of its output and its errors."""
+    rest, errors = program.communicate(timeout=50)
+    return program.returncode, printed + rest, errors.decode(errors="replace")
+
+
+def calm_sheet(*arguments):
+    code, sheet, errors = finish(start(*arguments))
+    assert code == 0 and sheet.endswith(b"\nToo large: 0 parts\n"), errors
+    return sheet
+
+
+def crash_while_printing(signal, *arguments):
+    """Returns whether the library was still there to be sent the signal."""
+    expected = calm_sheet(*arguments)
+    program = start(*arguments)
+    printed = program.stdout.read(1)
+    was_sent = crash_library(program, signal)
+    code, sheet, errors = finish(program, printed)
+    assert (code, sheet) == (0, expected), (signal, code, errors)
+    return was_sent
+
+
+# A crash here races with the program's exit, so it takes many runs to show.
+for _ in range(40):
+    crash_while_printing(SIGSEGV, "kit", *TRAY)
+
+# The library hangs.
+assert crash_while_printing(SIGSTOP, "wordy-kit", *TRAY)
