@@ -1,9 +1,11 @@
 #!/usr/bin/env python3
 """Checks the exit code of the built program, $PROGRAM, when the library fails at an awkward time."""
 import os
+import random
 import subprocess
+import time
 from pathlib import Path
-from signal import SIGSEGV, SIGSTOP
+from signal import SIGABRT, SIGKILL, SIGSEGV, SIGSTOP, SIGTERM
 
 from library import crash_library
 
@@ -44,6 +46,29 @@ def crash_while_printing(signal, *arguments):
     assert (code, sheet) == (0, expected), (signal, code, errors)
     return was_sent
 
+
+def crash_at_any_moment(rng, *arguments):
+    """Whenever it crashes, there's the whole sheet and 0, or else an error and no sheet."""
+    started = time.monotonic()
+    expected = calm_sheet(*arguments)
+    seconds = time.monotonic() - started
+    for _ in range(100):
+        program = start(*arguments)
+        signal = rng.choice([SIGSEGV, SIGKILL, SIGABRT, SIGTERM])
+
+        # The last moments are short, so half of the runs wait for the sheet to begin.
+        if rng.random() < 0.5:
+            printed, delay = program.stdout.read(1), rng.uniform(0, 0.0005)
+        else:
+            printed, delay = b"", rng.uniform(0, seconds)
+        time.sleep(delay)
+        crash_library(program, signal)
+        code, sheet, errors = finish(program, printed)
+        assert sheet == (expected if code == 0 else b""), (signal, code, errors)
+
+
+for seed, options in enumerate([[], TRAY]):
+    crash_at_any_moment(random.Random(seed), "kit", *options)
 
 # A crash here races with the program's exit, so it takes many runs to show.
 for _ in range(40):
