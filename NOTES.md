@@ -17,6 +17,7 @@
 9. A kit with no round part gets the same sheet as it did before there were round parts, if
    that sheet was right and the kit doesn't have a heading twice.
 10. A heading that reads as one of the four is never ignored.
+11. If the whole sheet is printed, the exit code is 0, however late the library crashes or hangs.
 
 ## Other rules
 - A catalog has rectangles and circles. A part is the rectangle of its length and width, or a disc

@@ -96,11 +96,12 @@ a decimal point is refused, even `185.0`, so write 185 mm as `1850`.
 A file that's been cut short may go unnoticed. An empty catalog is valid, and a last line needs no
 line end, so `1300` that's cut to `13` is read as 13.
 
-There's no time limit. If the library hangs, foamfit waits for it.
+There's no time limit. If the library hangs, foamfit waits for it, though only for ten seconds once
+the sheet is printed.
 
 | Exit code | Meaning |
 |-|-|
-| 0 | The sheet was printed, even if some parts are too large. |
+| 0 | The sheet was printed, even if some parts are too large, or the library crashed or hung. |
 | 1 | The library kept failing, or the catalog had changed when it was reloaded. There's no sheet. |
 | 2 | The command line, the catalog or the kit is wrong, or can't be read. There's no sheet. |
 | 3 | The sheet couldn't be written. |
@@ -132,6 +133,8 @@ The sheet:
   cutout and spot. Each section keeps the kit's order, and the counts of parts and trays are right.
 - Given a valid command line, a run that exits with 0 has printed that sheet once, and nothing else,
   on standard output. `--help` prints the help instead.
+- Once the whole sheet is printed, the command asks to exit with 0. That it then does, however late
+  the library crashes or hangs, is only tested.
 - A kit never gets a sheet if any cell has a line break in it, or if a length, a width or a quantity
   has a decimal point, even under a heading with invisible characters in it. Which characters are
   invisible is only tested.
@@ -161,6 +164,6 @@ asked for, and each size is in range. An answer that isn't counts as a failed tr
 - Carrying on after a crash, trying each question five times, and which exit code each error gets.
 
 The tests kill the real library in the middle of a long kit, and after edits to the catalog as small
-as one bit of a size. They also compare whole sheets with a separate model, for kits of up to
-100,000 parts, quantities of up to 1,000 and sizes of up to 31 bits, with round parts and without. On
-trays, the model's kits have up to 150 parts.
+as one bit of a size, and at random moments from a run's start to its end. They also compare whole
+sheets with a separate model, for kits of up to 100,000 parts, quantities of up to 1,000 and sizes of
+up to 31 bits, with round parts and without. On trays, the model's kits have up to 150 parts.

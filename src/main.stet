@@ -7,6 +7,7 @@ import grants
 import io
 import reopen
 import system
+import tasks
 import ./catalog { Catalogs }
 import ./fit { Fitting, Part }
 import ./fitter { Fitter }
@@ -102,13 +103,17 @@ fn report(exit_code: u8, message: Str) -> u8 {
   io.report(exit_code, "foamfit: {system.unquoted_line(message)}")
 }
 
-fn main() -> u8 {
+// Runs the command line, and returns the exit code.
+fn foamfit() -> u8 {
   // A run that goes wrong never passes for one that went well.
   claim if run failed _ { result != 0 }
   claim never uses Stdout except [run, cli.read, cli.report]  // Those two print the help.
 
   // Given a valid command line, it exits with 0 just if it has done that job.
   claim every cli.read<Options> returned options { (result == 0) == (run(options) returned _) }
+
+  // Once the whole sheet is printed, nothing can go wrong.
+  claim if io.with_stdout returned _ { result == 0 }
 
   // If an option could be repeated, only its last value would be checked.
   options = cli.read<Options>("foamfit", reject_repeats: true) catch e { return cli.report(e) }
@@ -121,4 +126,17 @@ fn main() -> u8 {
   }
 
   0
+}
+
+fn main() -> u8 {
+  // The exit code is the one that `foamfit` chose.
+  claim before tasks.Exit.quit(code) {
+    every foamfit returned chosen { code == chosen }
+  }
+
+  claim never uses Stdout except [foamfit]
+
+  // If main returned, the runtime would turn 0 into 101 unless the library then ended cleanly. The
+  // library only reads, so how it ends doesn't matter.
+  tasks.quit(foamfit())
 }
