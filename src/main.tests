@@ -682,3 +682,32 @@ test "other headings are ignored, even two that look the same" with scenarios {
     CommandResult { stdout },
   )
 }
+
+test "parts of one size get one cutout, and each keeps its own name and turn" with scenarios {
+  kit_text = """
+    name,length,width,quantity
+    pliers,1000,400,2
+    cutters,400,1000,1
+    socket,500,round,2
+    block,500,500,1
+    grips,1000,400,1
+    lid,501,round,1
+
+    """
+  stdout = """
+    Placed: 8 parts
+    Part     Size (mm)     Turn  Cutout  Shape (mm)
+    pliers   100.0 x 40.0     0     101  rectangle 106.0 x 46.0
+    pliers   100.0 x 40.0     0     101  rectangle 106.0 x 46.0
+    cutters  40.0 x 100.0    90     101  rectangle 106.0 x 46.0
+    socket   round 50.0       0     201  circle 56.0
+    socket   round 50.0       0     201  circle 56.0
+    block    50.0 x 50.0      0     104  rectangle 80.0 x 110.0
+    grips    100.0 x 40.0     0     101  rectangle 106.0 x 46.0
+    lid      round 50.1       0     104  rectangle 80.0 x 110.0
+
+    Too large: 0 parts
+
+    """
+  expect_sample_result(kit_text, CommandResult { stdout })
+}
