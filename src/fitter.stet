@@ -68,6 +68,11 @@ pub fn Fitter.fit_kit(self, parts: [Part]) -> List<Fitting> {
   // It gives up just when a question runs out of tries, or the catalog has changed.
   claim fails == (ask failed _ or has_seen_other_catalog(@checksum))
 
+  // The catalog is searched only once for each size, however many parts have it.
+  claim before Fitter.cutouts_for(_, part) {
+    every Fitter.cutouts_for(_, earlier) returned _ { earlier.shape != part.shape }
+  }
+
   var fittings = List<Fitting>()
   for part in parts { fittings.push(Fitting.best(part, @cutouts_for(part))) }
   fittings

@@ -19,6 +19,34 @@ test "a kit is fitted as if each part had tried the whole catalog" (sizes: List<
     == parts.map(part => (part, Fitting.best(part, every_cutout).placement))
 }
 
+// Few enough that a kit repeats them, and alike enough to be mixed up.
+const similar_shapes: List<Shape> = [
+  :rectangle(1000, 400),
+  :rectangle(400, 1000),
+  :rectangle(500, 500),
+  :circle(500),
+  :circle(501),
+  :rectangle(4200, 1300),
+]
+
+test "parts of a size that's been fitted take no more questions, and fit as well" (
+  picks: List<u8>,
+) {
+  fitter = sample_fitter()
+  var parts = List<Part>()
+  for at, pick in picks {
+    parts.push(Part { name: "part {at}", shape: similar_shapes[Int(pick) % similar_shapes.size] })
+  }
+
+  fittings = fitter.fit_kit(parts)
+  sizes = similar_shapes.count(shape => parts.any(part => part.shape == shape))
+  expect Catalogs.at_least.calls.size <= 2 * sizes
+
+  every_cutout = fitter.catalog.at_least(1, 1).cutouts
+  expect fittings.map(fitting => (fitting.part, fitting.placement))
+    == parts.map(part => (part, Fitting.best(part, every_cutout).placement))
+}
+
 // Stands in for a library that crashes this many times before each answer. test/crashes.py kills
 // the real one.
 type Crashing { crashes: Int }
