@@ -72,8 +72,16 @@ or along Y.
 4. If it fits an empty tray neither way round, the part is too large for the tray, even if a larger
    cutout would have fitted. Its Shape is then as the catalog gives it.
 
-**This won't always use the fewest trays.** A kit of 2,000 pieces takes up to a second or two. The
-time grows with the square of the kit or faster, so 20,000 on one tray take a minute or more.
+**This won't always use the fewest trays.**
+
+## How long it takes
+**Picking cutouts** takes time in proportion to the catalog's cutouts times the kit's different
+sizes. More pieces of a size add next to nothing, wherever they are in the kit. With 109,200 cutouts,
+each size takes about 0.02 seconds. So 2,000 pieces take 0.2 seconds if they have two sizes, 2 seconds
+if they have 100, and 40 seconds or so if they all differ.
+
+**Laying out trays** adds up to a second or two for 2,000 pieces, whatever the catalog. That time
+grows with the square of the kit or faster, so 20,000 on one tray take a minute or more.
 
 ## The files
 In both, a size is a whole number of tenths of a millimetre, from 1 to 2,147,483,647. One with
@@ -118,6 +126,7 @@ Cutouts:
 - Each part gets the smallest cutout that fits, of those that the C library lists, with ties going
   to the lower number. It's only too large if none fits by any turn. That the library lists the
   right cutouts is only tested.
+- The catalog is searched only once for each size of part in the kit.
 - Areas are compared exactly, even a circle's with a rectangle's. The proof takes pi's first 45
   decimal places as given.
 
@@ -153,7 +162,8 @@ asked for, and each size is in range. An answer that isn't counts as a failed tr
   meant to catch an edit, not a forgery.
 - Giving the library the file that the command line names.
 - Reading `--tray` and `--wall`, and refusing a wrong command line.
-- That a kit of 2,000 pieces is laid out in under 10 seconds, on one huge tray or many small ones.
+- That a kit of 2,000 pieces is laid out in under 10 seconds, on one huge tray or many small ones,
+  and that one of two sizes gets its sheet as soon from a catalog of 109,200 cutouts.
 - Reading the kit's cells into parts: that each line gives as many as its quantity says, at the size
   that's written, round just if its width says so, and that a refusal names the right line and
   column.

@@ -132,6 +132,11 @@ pub fn Fitting.best(part: Part, cutouts: [Cutout]) -> Fitting {
   Fitting { part, placement: best }
 }
 
+// The same placement, for another part of the same shape and size.
+pub fn Fitting.renamed(self, name: Str) -> Fitting {
+  Fitting { part: Part { name, shape: @part.shape }, placement: @placement }
+}
+
 // The same part in the same cutout, once that's been laid the other way round. The part is still
 // only turned if it has to be.
 pub fn Fitting.crosswise(self) -> Fitting {

@@ -1,8 +1,8 @@
-// Fits a whole kit, by asking the catalog for each part's cutouts.
+// Fits a whole kit, by asking the catalog for the cutouts of each size of part.
 import grants
 import tasks
 import ./catalog { Catalog, Catalogs, Listing }
-import ./cutouts { Cutout, Length }
+import ./cutouts { Cutout, Length, Shape }
 import ./fit { Fitting, Part, Turn, has_clearance }
 
 // This is for each question, so a long kit can have any number of crashes.
@@ -73,8 +73,38 @@ pub fn Fitter.fit_kit(self, parts: [Part]) -> List<Fitting> {
     every Fitter.cutouts_for(_, earlier) returned _ { earlier.shape != part.shape }
   }
 
-  var fittings = List<Fitting>()
-  for part in parts { fittings.push(Fitting.best(part, @cutouts_for(part))) }
+  var fittings = List<Fitting>(), by_shape = Map<Shape, Fitting>()
+  for at, part in parts {
+    invariant fittings.map(fitting => fitting.part) == parts[..at]
+    invariant every shape, fitting in by_shape { fitting.part.shape == shape }
+    invariant every Fitter.cutouts_for(_, earlier) returned _ { by_shape.has(earlier.shape) }
+    invariant every cutout: Cutout {
+      if was_never_left_out(cutout) {
+        every _, fitting in by_shape { fitting.is_as_good_as(cutout) }
+      }
+    }
+
+    invariant every cutout: Cutout {
+      if was_never_left_out(cutout) {
+        every fitting in fittings { fitting.is_as_good_as(cutout) }
+      }
+    }
+
+    invariant every _, fitting in by_shape {
+      if fitting.placement is some(placed) { was_listed(placed.cutout, @checksum) }
+    }
+
+    invariant every fitting in fittings {
+      if fitting.placement is some(placed) { was_listed(placed.cutout, @checksum) }
+    }
+
+    if not by_shape.has(part.shape) {
+      by_shape[part.shape] = Fitting.best(part, @cutouts_for(part))
+    }
+
+    fittings.push(by_shape[part.shape].renamed(part.name))
+  }
+
   fittings
 }
 

@@ -1,6 +1,5 @@
 import sim
 import ./catalog { Catalogs }
-import ./cutouts { Shape }
 
 fn sample_fitter() -> Fitter { Fitter.open(grants.readable("testdata/catalog.txt")) }
 

@@ -10,8 +10,10 @@ from library import crash_library
 
 PROGRAM = os.environ["PROGRAM"]
 CATALOG = "".join(f"{n} rectangle {100 + 7 * n} {2200 - 7 * n}\n" for n in range(300))
+
+# No two parts have the same size, so the library is asked about each, right to the end of the kit.
 KIT = "name,length,width\n" + "".join(
-    f"part {n},{1 + n * 37 % 1500},{1 + n * 91 % 1300}\n" for n in range(30_000)
+    f"part {n},{1 + n * 37 % 1500},{1 + n * 91 % 1301}\n" for n in range(30_000)
 )
 
 

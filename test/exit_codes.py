@@ -1,5 +1,6 @@
 #!/usr/bin/env python3
 """Checks the exit code of the built program, $PROGRAM, when the library fails at an awkward time."""
+import functools
 import os
 import random
 import subprocess
@@ -14,6 +15,9 @@ HEADINGS = "name,length,width,quantity\n"
 
 Path("catalog").write_text("101 rectangle 1060 460\n102 rectangle 400 2200\n")
 Path("kit").write_text(HEADINGS + "pliers,1000,400,1000\nscrewdriver,2100,300,1000\n")
+
+# The library is asked about each of these sizes, so that takes a good share of the run.
+Path("varied-kit").write_text(HEADINGS + "".join(f"bit,{n},300,1\n" for n in range(1, 501)))
 
 # Its sheet is too large for a pipe, so the program can't finish until that's been read.
 Path("wordy-kit").write_text(HEADINGS + "pliers" * 1000 + ",1000,400,1000\n")
@@ -30,6 +34,7 @@ def finish(program, printed=b""):
     return program.returncode, printed + rest, errors.decode(errors="replace")
 
 
+@functools.cache
 def calm_sheet(*arguments):
     code, sheet, errors = finish(start(*arguments))
     assert code == 0 and sheet.endswith(b"\nToo large: 0 parts\n"), errors
@@ -68,7 +73,7 @@ def crash_at_any_moment(rng, *arguments):
 
 
 for seed, options in enumerate([[], TRAY]):
-    crash_at_any_moment(random.Random(seed), "kit", *options)
+    crash_at_any_moment(random.Random(seed), "varied-kit", *options)
 
 # A crash here races with the program's exit, so it takes many runs to show.
 for _ in range(40):
