@@ -111,9 +111,13 @@ the sheet is printed.
 |-|-|
 | 0 | The sheet was printed, even if some parts are too large, or the library crashed or hung. |
 | 1 | The library kept failing, or the catalog had changed when it was reloaded. There's no sheet. |
-| 2 | The command line, the catalog or the kit is wrong, or can't be read. There's no sheet. |
+| 2 | The command line, the catalog or the kit is wrong, or can't be read. Or the library's process crashed as it first started, or couldn't start. There's no sheet. |
 | 3 | The sheet couldn't be written. |
 | 101 | The library crashed while it was first loading the catalog. There's no sheet. |
+
+If the library doesn't start, the message begins `stopped: the foreign module src/catalog can't
+start`, and your files aren't at fault. That happens before any of foamfit's own code runs, so it has
+no say in the exit code.
 
 ## What's proved
 These start from the parts as they were read from the kit. Reading them is only tested.

@@ -52,8 +52,17 @@ def crash_while_printing(signal, *arguments):
     return was_sent
 
 
+def check_crashed_run(program, printed, expected):
+    """There's the whole sheet and 0, or else no sheet and README.md's code for what went wrong."""
+    code, sheet, errors = finish(program, printed)
+    assert sheet == (expected if code == 0 else b""), (code, errors)
+    if errors.startswith("stopped: the foreign module src/catalog can't start: "):
+        assert code == 2, errors  # The runtime chooses this, before main begins.
+    else:
+        assert code in (0, 1, 101), (code, errors)
+
+
 def crash_at_any_moment(rng, *arguments):
-    """Whenever it crashes, there's the whole sheet and 0, or else an error and no sheet."""
     started = time.monotonic()
     expected = calm_sheet(*arguments)
     seconds = time.monotonic() - started
@@ -68,9 +77,15 @@ def crash_at_any_moment(rng, *arguments):
             printed, delay = b"", rng.uniform(0, seconds)
         time.sleep(delay)
         crash_library(program, signal)
-        code, sheet, errors = finish(program, printed)
-        assert sheet == (expected if code == 0 else b""), (signal, code, errors)
+        check_crashed_run(program, printed, expected)
 
+
+# The library crashes as soon as its process appears.
+for _ in range(40):
+    program = start("kit")
+    while not crash_library(program, SIGSEGV) and program.poll() is None:
+        pass
+    check_crashed_run(program, b"", calm_sheet("kit"))
 
 for seed, options in enumerate([[], TRAY]):
     crash_at_any_moment(random.Random(seed), "varied-kit", *options)
