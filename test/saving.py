@@ -1,10 +1,13 @@
 #!/usr/bin/env python3
-"""Saves the catalog again and again, with the same cutouts, while the built program is run."""
+"""Runs the built program, $PROGRAM, while its files are saved again with the same contents."""
+import itertools
 import os
 import subprocess
 import threading
 import time
 from pathlib import Path
+
+from library import crash_library
 
 PROGRAM = os.environ["PROGRAM"]
 CATALOG = "101 rectangle 1060 460\n"
@@ -20,6 +23,11 @@ def run(catalog):
 def rename_over(name, text):
     Path("copy").write_text(text)
     os.rename("copy", name)
+
+
+def link_to(target, name):
+    os.symlink(target, "new-link")
+    os.rename("new-link", name)
 
 
 def check_while_saving(catalog, save):
@@ -50,3 +58,41 @@ code, calm_sheet, errors = run("catalog")
 assert code == 0 and calm_sheet.startswith("Placed: 1 part\n"), errors
 
 check_while_saving("catalog", lambda: rename_over("catalog", CATALOG))
+check_while_saving("catalog", lambda: rename_over("kit", KIT))
+
+# The catalog is reached by a link, which is pointed at one copy after another.
+for folder in "a", "b":
+    os.mkdir(folder)
+    Path(folder, "catalog").write_text(CATALOG)
+folders = itertools.cycle("ab")
+link_to("a", "folder")
+check_while_saving("folder/catalog", lambda: link_to(next(folders), "folder"))
+link_to("a/catalog", "link")
+check_while_saving("link", lambda: link_to(f"{next(folders)}/catalog", "link"))
+
+
+def reload_after(catalog, save):
+    """Saves the catalog once it's been loaded, and then crashes the library."""
+    with open("out", "w") as out, open("err", "w") as err:
+        program = subprocess.Popen([PROGRAM, catalog, "pipe"], stdout=out, stderr=err)
+    with open("pipe", "w") as kit:  # This waits for the program, which has loaded the catalog.
+        save()
+        assert crash_library(program)
+        kit.write(KIT)
+    code = program.wait(timeout=50)
+    sheet, errors = Path("out").read_text(), Path("err").read_text(errors="replace")
+    assert (code, sheet) == (0, calm_sheet) or (
+        (code, sheet) == (1, "") and errors.endswith(CHANGED)
+    ), (catalog, code, errors[-200:])
+
+
+os.mkfifo("pipe")
+reload_after("catalog", lambda: rename_over("catalog", CATALOG))
+link_to("a/catalog", "link")
+reload_after("link", lambda: link_to("b/catalog", "link"))
+
+# A catalog that can't be read hasn't changed. Even under root, the library can't read these.
+os.chmod("catalog", 0)
+link_to("/proc/version", "link")
+for catalog in "catalog", "/proc/version", "link", "/proc/self/cwd/b/catalog":
+    assert run(catalog) == (2, "", f"foamfit: {catalog}: Permission denied\n"), run(catalog)
