@@ -52,6 +52,10 @@
 - If the catalog's file has changed when it's reloaded after a crash, the command stops and prints no
   sheet. The file is read twice at the start, first for its checksum, so an edit between those two
   stops the command too.
+- If the catalog is reached by a link that's pointed elsewhere after the command starts, a load or a
+  reload stops with exit code 1, as for a changed file, even if the cutouts are the same.
+- The library can't read a catalog by way of /dev, /proc or /sys, even one in /dev/shm, and has none
+  of root's extra rights. Such a catalog gives `Permission denied` and exit code 2.
 - The catalog has to be a real file with a UTF-8 name, since the library opens it again by that name.
   A named pipe, a device or /dev/stdin is refused, and the shell's `<(…)` is reported as missing. The
   kit may be a pipe.

@@ -104,13 +104,17 @@ a decimal point is refused, even `185.0`, so write 185 mm as `1850`.
 A file that's been cut short may go unnoticed. An empty catalog is valid, and a last line needs no
 line end, so `1300` that's cut to `13` is read as 13.
 
+The library may read only the file that had the catalog's name when it started. So if you save the
+catalog by a rename just then, as many editors do, you may get exit code 1 and a message that the file
+has changed, even if its cutouts haven't. Run the command again.
+
 There's no time limit. If the library hangs, foamfit waits for it, though only for ten seconds once
 the sheet is printed.
 
 | Exit code | Meaning |
 |-|-|
 | 0 | The sheet was printed, even if some parts are too large, or the library crashed or hung. |
-| 1 | The library kept failing, or the catalog had changed when it was reloaded. There's no sheet. |
+| 1 | The library kept failing, or the catalog's file changed as it was being loaded or before it was reloaded. There's no sheet. |
 | 2 | The command line, the catalog or the kit is wrong, or can't be read. Or the library's process crashed as it first started, or couldn't start. There's no sheet. |
 | 3 | The sheet couldn't be written. |
 | 101 | The library crashed while it was first loading the catalog. There's no sheet. |
@@ -164,7 +168,8 @@ asked for, and each size is in range. An answer that isn't counts as a failed tr
 - The C library: reading the catalog, listing all of its cutouts of a size and no others, and that
   its checksum changes with any cutout's number, shape or size. The checksum has 64 bits, and is
   meant to catch an edit, not a forgery.
-- Giving the library the file that the command line names.
+- Giving the library the file that the command line names, and telling one that's been replaced from
+  one that can't be read.
 - Reading `--tray` and `--wall`, and refusing a wrong command line.
 - That a kit of 2,000 pieces is laid out in under 10 seconds, on one huge tray or many small ones,
   and that one of two sizes gets its sheet as soon from a catalog of 109,200 cutouts.

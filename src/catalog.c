@@ -4,10 +4,34 @@
 #include "cutcat.h"
 #include "stet.h"
 
+#include <errno.h>
+#include <limits.h>
+#include <stdbool.h>
+#include <stdlib.h>
+#include <string.h>
+#include <unistd.h>
+
+// The sandbox grants no file by way of these folders, even one that the command line names.
+static bool is_never_granted(const char *path) {
+  return !strncmp(path, "/dev/", 5) || !strncmp(path, "/proc/", 6) || !strncmp(path, "/sys/", 5);
+}
+
+// `access` goes by a file's own permissions, and not by the sandbox. So if it allows what was
+// denied, the file isn't the one that was granted.
+static bool is_replaced(const char *path, const char *error) {
+  char real_path[PATH_MAX];
+  return !strcmp(error, strerror(EACCES)) && access(path, R_OK) == 0 && !is_never_granted(path) &&
+         realpath(path, real_path) && !is_never_granted(real_path);
+}
+
+static StetOutcome fail_to_load(Text file, const char *error) {
+  return is_replaced(file.data, error) ? fail_with_Replaced((Replaced){0}) : stet_fail("%s", error);
+}
+
 static StetOutcome catalog_checksum_of(Text file, StetOutcome ok(uint64_t result)) {
   char error[CUTCAT_ERROR_SIZE];
   cutcat *catalog = cutcat_load(file.data, error);
-  if (!catalog) return stet_fail("%s", error);
+  if (!catalog) return fail_to_load(file, error);
   uint64_t checksum = cutcat_checksum(catalog);
   cutcat_free(catalog);
   return ok(checksum);
@@ -16,7 +40,7 @@ static StetOutcome catalog_checksum_of(Text file, StetOutcome ok(uint64_t result
 static StetOutcome catalog_Catalog_open(Text file, StetOutcome ok(Catalog *result)) {
   char error[CUTCAT_ERROR_SIZE];
   cutcat *catalog = cutcat_load(file.data, error);
-  return catalog ? ok((Catalog *)catalog) : stet_fail("%s", error);
+  return catalog ? ok((Catalog *)catalog) : fail_to_load(file, error);
 }
 
 static void catalog_free_Catalog(Catalog *self) { cutcat_free((cutcat *)self); }

@@ -9,11 +9,15 @@ pub foreign type Catalog
 // each answer says which catalog it came from.
 pub data Listing { cutouts: List<Cutout>, catalog_checksum: u64 }
 
+// The library may only read the file that had the catalog's name when its process started, and the
+// name now means another.
+pub data Replaced {}
+
 pub port Catalogs {
   // Loads the catalog just for its checksum. This takes no handle, so no reload can come between.
-  checksum_of(file: grants.Readable) readonly -> u64 fails glue.LibraryError
+  checksum_of(file: grants.Readable) readonly -> u64 fails Replaced | glue.LibraryError
 
-  Catalog.open(file: grants.Readable) -> Catalog fails glue.LibraryError
+  Catalog.open(file: grants.Readable) -> Catalog fails Replaced | glue.LibraryError
 
   // Lists the cutouts that are at least this size as they lie, in order of catalog number.
   Catalog.at_least(self, length: Length, width: Length) readonly -> Listing

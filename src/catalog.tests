@@ -23,7 +23,7 @@ test "it reads a byte-order mark, tabs, CR LF, comments and a last line with no 
 test "a catalog may be empty" { expect open("empty.txt").at_least(1, 1).cutouts.is_empty() }
 
 fn refusal(name: Str) -> Text {
-  _ = open(name) catch e { return e.message }
+  _ = open(name) catch glue.LibraryError(e) { return e.message }
   "it was loaded"
 }
 

@@ -1,7 +1,7 @@
 // Fits a whole kit, by asking the catalog for the cutouts of each size of part.
 import grants
 import tasks
-import ./catalog { Catalog, Catalogs, Listing }
+import ./catalog { Catalog, Catalogs, Listing, Replaced }
 import ./cutouts { Cutout, Length, Shape }
 import ./fit { Fitting, Part, Turn, has_clearance }
 
@@ -11,6 +11,7 @@ const max_tries = 5
 pub table Problem | message: Str {
   keeps_failing   | "the catalog library keeps failing"
   catalog_changed | "the catalog can't be reloaded, because its file has changed since it was loaded"
+  file_replaced   | "the catalog's file has changed since the command started"
 }
 
 // An open catalog, and the checksum that it had when it was first loaded.
@@ -24,6 +25,12 @@ pub fn Fitter.open(file: grants.Readable) -> Fitter {
 
   checksum = Catalogs.checksum_of(file)
   Fitter { catalog: Catalog.open(file), checksum }
+}
+
+// A reload that fails shows only as a panic, so this loads the file again to see if that's why.
+pub fn is_replaced(file: grants.Readable) -> Bool {
+  tasks.isolated(() => { _loaded = Catalog.open(file) }) catch e { return e is Replaced(_) }
+  false
 }
 
 // Whether the library has listed this cutout every time that it was asked for a size that the

@@ -3,12 +3,13 @@
 // Picks a cutout from the catalog for each part of the kit, lays the pockets out if it's given a
 // tray, and prints the cut sheet.
 import cli
+import glue
 import grants
 import io
 import reopen
 import system
 import tasks
-import ./catalog { Catalogs }
+import ./catalog { Catalogs, Replaced }
 import ./fit { Fitting, Part }
 import ./fitter { Fitter }
 import ./kit
@@ -34,6 +35,10 @@ Options is cli.Cli {
 
 // Each case holds the message for the user.
 type Failure = catalog_lost(Text) | bad_input(Text) | output_lost(Text)
+
+fn no_sheet(problem: fitter.Problem) -> Failure {
+  :catalog_lost("{problem.message}, so there's no sheet")
+}
 
 fn read_kit(file: cli.File) -> List<Part> {
   // These are all the parts that were found in the file's text.
@@ -84,14 +89,21 @@ fn run(options: Options) {
   claim before io.with_stdout { Fitter.fit_kit returned _ }
   claim never uses Stdout except [io.with_stdout]
 
-  kit_fitter = reopen.after_crash(
-    () => Fitter.open(grants.readable(options.catalog.path()))
-  ) catch e {
-    fail Failure.bad_input("{options.catalog.text()}: {e.message}")
+  catalog_file = grants.readable(options.catalog.path())
+  kit_fitter = reopen.after_crash(() => Fitter.open(catalog_file)) catch e {
+    match e {
+      Replaced(_) => fail no_sheet(:file_replaced)
+      glue.LibraryError(error) =>
+        fail Failure.bad_input("{options.catalog.text()}: {error.message}")
+    }
   }
 
   fittings = kit_fitter.fit_kit(read_kit(options.kit)) catch fitter.Problem(problem) {
-    fail Failure.catalog_lost("{problem.message}, so there's no sheet")
+    if problem is :keeps_failing and fitter.is_replaced(catalog_file) {
+      fail no_sheet(:file_replaced)
+    }
+
+    fail no_sheet(problem)
   }
 
   io.with_stdout(add => add(sheet_for(options, fittings))) catch e {
