@@ -134,7 +134,8 @@ Cutouts:
 - Each part gets the smallest cutout that fits, of those that the C library lists, with ties going
   to the lower number. It's only too large if none fits by any turn. That the library lists the
   right cutouts is only tested.
-- The catalog is searched only once for each size of part in the kit.
+- Cutouts are looked up only once for each size of part in the kit. That a lookup takes at most two
+  questions to a working library is only tested.
 - Areas are compared exactly, even a circle's with a rectangle's. The proof takes pi's first 45
   decimal places as given.
 
@@ -172,7 +173,7 @@ asked for, and each size is in range. An answer that isn't counts as a failed tr
   one that can't be read.
 - Reading `--tray` and `--wall`, and refusing a wrong command line.
 - That a kit of 2,000 pieces is laid out in under 10 seconds, on one huge tray or many small ones,
-  and that one of two sizes gets its sheet as soon from a catalog of 109,200 cutouts.
+  and that with two sizes it takes under 10 seconds even from a catalog of 109,200 cutouts.
 - Reading the kit's cells into parts: that each line gives as many as its quantity says, at the size
   that's written, round just if its width says so, and that a refusal names the right line and
   column.

@@ -89,8 +89,10 @@ proof fn fraction_acts_as_pi(area: Int, diameter: Length) {
     numerator_is_odd(area, times)
   }
 
-  // That falls between this number's square and the next one's.
-  prove square != 4 * pi_denominator by { cases diameter <= 1_835_721_751 }
+  prove square != 4 * pi_denominator by {
+    // That falls between this number's square and the next one's.
+    cases diameter <= 1_835_721_751
+  }
 }
 
 proof fn numerator_is_odd(area: Int, times: Int) {

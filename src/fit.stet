@@ -186,8 +186,8 @@ pub proof fn part_can_slide(
 
   match shape {
     :rectangle(_, _) => {
-      side_is_no_longer(slide_x, slide_y, 60)
-      side_is_no_longer(slide_y, slide_x, 60)
+      side_is_no_longer(slide_x, slide_y, 60)  // It slides at most 3 mm along the cutout,
+      side_is_no_longer(slide_y, slide_x, 60)  // and at most 3 mm across it.
     }
     :circle(diameter) => distances_add_up(x, y, diameter - 60, slide_x, slide_y, 60)
   }

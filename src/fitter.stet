@@ -85,6 +85,8 @@ pub fn Fitter.fit_kit(self, parts: [Part]) -> List<Fitting> {
     invariant fittings.map(fitting => fitting.part) == parts[..at]
     invariant every shape, fitting in by_shape { fitting.part.shape == shape }
     invariant every Fitter.cutouts_for(_, earlier) returned _ { by_shape.has(earlier.shape) }
+
+    // What's claimed of the kit's fittings also holds of those that are kept for later parts.
     invariant every cutout: Cutout {
       if was_never_left_out(cutout) {
         every _, fitting in by_shape { fitting.is_as_good_as(cutout) }
