@@ -178,7 +178,6 @@ asked for, and each size is in range. An answer that isn't counts as a failed tr
   that's written, round just if its width says so, and that a refusal names the right line and
   column.
 - That a heading which reads as one of the four is never ignored.
-- That a kit with no round part gets the sheet that it did before there were round parts.
 - Laying out the table: that each column has the right heading, such as X or Y, and that a part
   takes one line whatever its name.
 - Carrying on after a crash, trying each question five times, and which exit code each error gets.
