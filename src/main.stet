@@ -64,7 +64,8 @@ fn sheet_for(options: Options, fittings: [Fitting]) -> Text {
   sheet.format_layout(layout.lay_out(fittings, foam))
 }
 
-fn run(options: Options) {
+// Loads the catalog, reads the kit, fits it and prints its sheet.
+fn print_sheet(options: Options) {
   // What's printed is the sheet for the kit that was read, once, and nothing else.
   claim if succeeds {
     any read_kit(file) returned parts {
@@ -115,21 +116,23 @@ fn report(exit_code: u8, message: Str) -> u8 {
   io.report(exit_code, "foamfit: {system.unquoted_line(message)}")
 }
 
-// Runs the command line, and returns the exit code.
-fn foamfit() -> u8 {
+// Does what the command line asks, reports any failure, and returns the exit code.
+fn run_command_line() -> u8 {
   // A run that goes wrong never passes for one that went well.
-  claim if run failed _ { result != 0 }
-  claim never uses Stdout except [run, cli.read, cli.report]  // Those two print the help.
+  claim if print_sheet failed _ { result != 0 }
+  claim never uses Stdout except [print_sheet, cli.read, cli.report]  // Those two print the help.
 
   // Given a valid command line, it exits with 0 just if it has done that job.
-  claim every cli.read<Options> returned options { (result == 0) == (run(options) returned _) }
+  claim every cli.read<Options> returned options {
+    (result == 0) == (print_sheet(options) returned _)
+  }
 
   // Once the whole sheet is printed, nothing can go wrong.
   claim if io.with_stdout returned _ { result == 0 }
 
   // If an option could be repeated, only its last value would be checked.
   options = cli.read<Options>("foamfit", reject_repeats: true) catch e { return cli.report(e) }
-  run(options) catch failure {
+  print_sheet(options) catch failure {
     return match failure {
       :catalog_lost(message) => report(1, message)
       :bad_input(message) => report(2, message)
@@ -141,14 +144,14 @@ fn foamfit() -> u8 {
 }
 
 fn main() -> u8 {
-  // The exit code is the one that `foamfit` chose.
+  // The exit code is the one that `run_command_line` chose.
   claim before tasks.Exit.quit(code) {
-    every foamfit returned chosen { code == chosen }
+    every run_command_line returned chosen { code == chosen }
   }
 
-  claim never uses Stdout except [foamfit]
+  claim never uses Stdout except [run_command_line]
 
   // If main returned, the runtime would turn 0 into 101 unless the library then ended cleanly. The
   // library only reads, so how it ends doesn't matter.
-  tasks.quit(foamfit())
+  tasks.quit(run_command_line())
 }
