@@ -18,14 +18,15 @@ static bool is_never_granted(const char *path) {
 
 // `access` goes by a file's own permissions, and not by the sandbox. So if it allows what was
 // denied, the file isn't the one that was granted.
-static bool is_replaced(const char *path, const char *error) {
+static bool is_not_the_granted_file(const char *path, const char *error) {
   char real_path[PATH_MAX];
   return !strcmp(error, strerror(EACCES)) && access(path, R_OK) == 0 && !is_never_granted(path) &&
          realpath(path, real_path) && !is_never_granted(real_path);
 }
 
 static StetOutcome fail_to_load(Text file, const char *error) {
-  return is_replaced(file.data, error) ? fail_with_Replaced((Replaced){0}) : stet_fail("%s", error);
+  if (is_not_the_granted_file(file.data, error)) return fail_with_Loss(Loss_file_replaced);
+  return stet_fail("%s", error);
 }
 
 static StetOutcome catalog_checksum_of(Text file, StetOutcome ok(uint64_t result)) {

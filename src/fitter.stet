@@ -1,36 +1,24 @@
 // Fits a whole kit, by asking the catalog for the cutouts of each size of part.
 import grants
 import tasks
-import ./catalog { Catalog, Catalogs, Listing, Replaced }
+import ./catalog { Catalog, Catalogs, Listing, Loss }
 import ./cutouts { Cutout, Length, Shape }
 import ./fit { Fitting, Part, Turn, has_clearance }
 
 // This is for each question, so a long kit can have any number of crashes.
 const max_tries = 5
 
-pub table Problem | message: Str {
-  keeps_failing   | "the catalog library keeps failing"
-  catalog_changed | "the catalog can't be reloaded, because its file has changed since it was loaded"
-  file_replaced   | "the catalog's file has changed since the command started"
-}
-
-// An open catalog, and the checksum that it had when it was first loaded.
-pub type Fitter { catalog: Catalog, checksum: u64 }
+// An open catalog, its file, and the checksum that it had when it was first loaded.
+pub type Fitter { file: Path, catalog: Catalog, checksum: u64 }
 
 // To survive a crash of the library, call this inside `reopen.after_crash`.
-pub fn Fitter.open(file: grants.Readable) -> Fitter {
+pub fn Fitter.open(take file: Path) -> Fitter {
   // The checksum comes first, since even a handle's first answer may be from a reload.
   claim before Catalogs.checksum_of { Catalogs.open never called }
   claim if succeeds { Catalogs.checksum_of returned result.checksum }
 
-  checksum = Catalogs.checksum_of(file)
-  Fitter { catalog: Catalog.open(file), checksum }
-}
-
-// A reload that fails shows only as a panic, so this loads the file again to see if that's why.
-pub fn is_replaced(file: grants.Readable) -> Bool {
-  tasks.isolated(() => { _loaded = Catalog.open(file) }) catch e { return e is Replaced(_) }
-  false
+  checksum = Catalogs.checksum_of(grants.readable(file))
+  Fitter { catalog: Catalog.open(grants.readable(file)), file, checksum }
 }
 
 // Whether the library has listed this cutout every time that it was asked for a size that the
@@ -49,7 +37,7 @@ spec fn was_listed(cutout: Cutout, checksum: u64) -> Bool {
 }
 
 pub spec fn has_seen_other_catalog(checksum: u64) -> Bool {
-  any ask returned listing { listing.catalog_checksum != checksum }
+  any Fitter.ask returned listing { listing.catalog_checksum != checksum }
 }
 
 pub fn Fitter.fit_kit(self, parts: [Part]) -> List<Fitting> {
@@ -73,7 +61,7 @@ pub fn Fitter.fit_kit(self, parts: [Part]) -> List<Fitting> {
   }
 
   // It gives up just when a question runs out of tries, or the catalog has changed.
-  claim fails == (ask failed _ or has_seen_other_catalog(@checksum))
+  claim fails == (Fitter.ask failed _ or has_seen_other_catalog(@checksum))
 
   // The catalog is searched only once for each size, however many parts have it.
   claim before Fitter.cutouts_for(_, part) {
@@ -119,7 +107,7 @@ pub fn Fitter.fit_kit(self, parts: [Part]) -> List<Fitting> {
 
 fn Fitter.cutouts_for(self, part: Part) -> List<Cutout> {
   // Nothing is used from a catalog with another checksum.
-  claim fails == (ask failed _ or has_seen_other_catalog(@checksum))
+  claim fails == (Fitter.ask failed _ or has_seen_other_catalog(@checksum))
 
   // The part is offered every cutout that fits it, and only what was listed.
   claim if succeeds {
@@ -136,8 +124,8 @@ fn Fitter.cutouts_for(self, part: Part) -> List<Cutout> {
 
   var cutouts = List<Cutout>()
   for (length, width) in part.sizes_needed() {
-    listing = ask(@catalog, length, width)
-    if listing.catalog_checksum != @checksum { fail Problem.catalog_changed }
+    listing = @ask(length, width)
+    if listing.catalog_checksum != @checksum { fail Loss.cutouts_edited }
     cutouts.extend(listing.cutouts)
   }
 
@@ -146,7 +134,7 @@ fn Fitter.cutouts_for(self, part: Part) -> List<Cutout> {
 
 // The library's call panics if it crashes, if it can't reload the catalog, or if it lists a cutout
 // that's too small. None of those is an answer, so none may leave a part listed as too large.
-fn ask(catalog: Catalog, length: Length, width: Length) -> Listing {
+fn Fitter.ask(self, length: Length, width: Length) -> Listing {
   // The answer is the library's own, to this very question.
   claim if succeeds {
     Catalogs.at_least(length: length, width: width) returned result
@@ -158,8 +146,17 @@ fn ask(catalog: Catalog, length: Length, width: Length) -> Listing {
   }
 
   for _ in 0..max_tries {
-    return tasks.isolated(() => catalog.at_least(length, width)) catch _ { continue }
+    return tasks.isolated(() => @catalog.at_least(length, width)) catch _ { continue }
   }
 
-  fail Problem.keeps_failing
+  fail @why_tries_failed()
+}
+
+// A reload that fails shows only as a panic, so this loads the file again to see if that's why.
+fn Fitter.why_tries_failed(self) -> Loss {
+  tasks.isolated(() => { _loaded = Catalog.open(grants.readable(@file)) }) catch e {
+    if e is Loss(loss) { return loss }
+  }
+
+  :keeps_failing
 }

@@ -1,7 +1,7 @@
 import sim
 import ./catalog { Catalogs }
 
-fn sample_fitter() -> Fitter { Fitter.open(grants.readable("testdata/catalog.txt")) }
+fn sample_fitter() -> Fitter { Fitter.open("testdata/catalog.txt") }
 
 // Parts of about the sizes that the sample catalog has.
 type Side = Int where 1 <= it <= 2700
@@ -132,7 +132,7 @@ test "a kit isn't fitted from two different catalogs" {
   }
 
   Catalogs.at_least.answer_next(Listing { cutouts: [], catalog_checksum: fitter.checksum ^ 1 })
-  expect fitter.fit_kit(sample_kit()) fails :catalog_changed
+  expect fitter.fit_kit(sample_kit()) fails :cutouts_edited
 }
 
 // Stands in for a library that crashes after this many answers, and finds its file emptied.
@@ -150,6 +150,25 @@ Emptied is Catalogs {
 
 test "a kit is only fitted from the catalog that was loaded, however soon that's lost" {
   with Catalogs = Emptied { answers: each(0..4) } {
-    expect sample_fitter().fit_kit(sample_kit()) fails :catalog_changed
+    expect sample_fitter().fit_kit(sample_kit()) fails :cutouts_edited
   }
+}
+
+// Stands in for a library that has crashed, and whose file's name now means another file.
+type Replaced {}
+
+Replaced is Catalogs {
+  forward checksum_of
+
+  fn open(self, _file: grants.Readable) -> Catalog { fail Loss.file_replaced }
+
+  fn at_least(self, _catalog: Catalog, _length: Length, _width: Length) -> Listing {
+    panic("the catalog couldn't be reloaded")
+  }
+}
+
+test "a question that runs out of tries says so if the catalog's file has been replaced" {
+  sim.allow_panics(5)
+  fitter = sample_fitter()
+  with Catalogs = Replaced {} { expect fitter.fit_kit(sample_kit()) fails :file_replaced }
 }

@@ -4,12 +4,11 @@
 // tray, and prints the cut sheet.
 import cli
 import glue
-import grants
 import io
 import reopen
 import system
 import tasks
-import ./catalog { Catalogs, Replaced }
+import ./catalog { Catalogs, Loss }
 import ./fit { Fitting, Part }
 import ./fitter { Fitter }
 import ./kit
@@ -34,10 +33,12 @@ Options is cli.Cli {
 }
 
 // Each case holds the message for the user.
-type Failure = catalog_lost(Text) | bad_input(Text) | output_lost(Text)
+type Failure = bad_input(Text) | output_lost(Text)
 
-fn no_sheet(problem: fitter.Problem) -> Failure {
-  :catalog_lost("{problem.message}, so there's no sheet")
+fn open_catalog(file: cli.File) -> Fitter {
+  reopen.after_crash(() => Fitter.open(file.path())) catch glue.LibraryError(e) {
+    fail Failure.bad_input("{file.text()}: {e.message}")
+  }
 }
 
 fn read_kit(file: cli.File) -> List<Part> {
@@ -90,23 +91,8 @@ fn print_sheet(options: Options) {
   claim before io.with_stdout { Fitter.fit_kit returned _ }
   claim never uses Stdout except [io.with_stdout]
 
-  catalog_file = grants.readable(options.catalog.path())
-  kit_fitter = reopen.after_crash(() => Fitter.open(catalog_file)) catch e {
-    match e {
-      Replaced(_) => fail no_sheet(:file_replaced)
-      glue.LibraryError(error) =>
-        fail Failure.bad_input("{options.catalog.text()}: {error.message}")
-    }
-  }
-
-  fittings = kit_fitter.fit_kit(read_kit(options.kit)) catch fitter.Problem(problem) {
-    if problem is :keeps_failing and fitter.is_replaced(catalog_file) {
-      fail no_sheet(:file_replaced)
-    }
-
-    fail no_sheet(problem)
-  }
-
+  kit_fitter = open_catalog(options.catalog)
+  fittings = kit_fitter.fit_kit(read_kit(options.kit))
   io.with_stdout(add => add(sheet_for(options, fittings))) catch e {
     fail Failure.output_lost("the sheet is incomplete: {e}")
   }
@@ -134,9 +120,9 @@ fn run_command_line() -> u8 {
   options = cli.read<Options>("foamfit", reject_repeats: true) catch e { return cli.report(e) }
   print_sheet(options) catch failure {
     return match failure {
-      :catalog_lost(message) => report(1, message)
-      :bad_input(message) => report(2, message)
-      :output_lost(message) => report(3, message)
+      Loss(loss) => report(1, "{loss.message}, so there's no sheet")
+      Failure(:bad_input(message)) => report(2, message)
+      Failure(:output_lost(message)) => report(3, message)
     }
   }
 
