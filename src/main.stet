@@ -116,6 +116,9 @@ fn run_command_line() -> u8 {
   // Once the whole sheet is printed, nothing can go wrong.
   claim if io.with_stdout returned _ { result == 0 }
 
+  // Nothing quits with a code of its own, except after the help.
+  claim never uses tasks.Exit except [cli.read]
+
   // If an option could be repeated, only its last value would be checked.
   options = cli.read<Options>("foamfit", reject_repeats: true) catch e { return cli.report(e) }
   print_sheet(options) catch failure {
@@ -129,15 +132,21 @@ fn run_command_line() -> u8 {
   0
 }
 
+// If main returned, the runtime would turn 0 into 101 unless the library then ended cleanly. The
+// library only reads, so how it ends doesn't matter.
+fn run_and_quit() -> never { tasks.quit(run_command_line()) }
+
 fn main() -> u8 {
   // The exit code is the one that `run_command_line` chose.
   claim before tasks.Exit.quit(code) {
     every run_command_line returned chosen { code == chosen }
   }
 
+  // Nor can main return another in its place. The prover takes no claim about a result that's never
+  // given, so this keeps the run inside a function that can't return.
+  claim never uses run_command_line except [run_and_quit]
+
   claim never uses Stdout except [run_command_line]
 
-  // If main returned, the runtime would turn 0 into 101 unless the library then ended cleanly. The
-  // library only reads, so how it ends doesn't matter.
-  tasks.quit(run_command_line())
+  run_and_quit()
 }
