@@ -106,11 +106,6 @@ pub fn Fitting.best(part: Part, cutouts: [Cutout]) -> Fitting {
 
   claim every other in cutouts { result.is_as_good_as(other) }
 
-  // A part isn't turned unless it has to be.
-  claim if result.placement is some(placed) and placed.turn != :unturned {
-    placed.turn == :quarter and not has_clearance(part, :unturned, placed.cutout.shape)
-  }
-
   // A round part is placed if any circle is 6 mm wider than it. If it gets a circle, that's the
   // narrowest of those, and then the one with the lowest number.
   claim every other in cutouts {

@@ -36,6 +36,14 @@ spec fn was_listed(cutout: Cutout, checksum: u64) -> Bool {
   }
 }
 
+// Whether the part has a cutout of the catalog's, if any, and misses out on no better one.
+spec fn is_best_in_catalog(fitting: Fitting, checksum: u64) -> Bool {
+  (if fitting.placement is some(placed) { was_listed(placed.cutout, checksum) })
+    and every cutout: Cutout {
+      if was_never_left_out(cutout) { fitting.is_as_good_as(cutout) }
+    }
+}
+
 pub spec fn has_seen_other_catalog(checksum: u64) -> Bool {
   any Fitter.ask returned listing { listing.catalog_checksum != checksum }
 }
@@ -68,41 +76,25 @@ pub fn Fitter.fit_kit(self, parts: [Part]) -> List<Fitting> {
     every Fitter.cutouts_for(_, earlier) returned _ { earlier.shape != part.shape }
   }
 
-  var fittings = List<Fitting>(), by_shape = Map<Shape, Fitting>()
-  for at, part in parts {
-    invariant fittings.map(fitting => fitting.part) == parts[..at]
-    invariant every shape, fitting in by_shape { fitting.part.shape == shape }
+  by_shape = @fit_each_size(parts)
+  parts.map(part => by_shape[part.shape].renamed(part.name))
+}
+
+// Fits the first part of each shape and size.
+fn Fitter.fit_each_size(self, parts: [Part]) -> Map<Shape, Fitting> {
+  var by_shape = Map<Shape, Fitting>()
+  for part in parts {
     invariant every Fitter.cutouts_for(_, earlier) returned _ { by_shape.has(earlier.shape) }
-
-    // What's claimed of the kit's fittings also holds of those that are kept for later parts.
-    invariant every cutout: Cutout {
-      if was_never_left_out(cutout) {
-        every _, fitting in by_shape { fitting.is_as_good_as(cutout) }
-      }
-    }
-
-    invariant every cutout: Cutout {
-      if was_never_left_out(cutout) {
-        every fitting in fittings { fitting.is_as_good_as(cutout) }
-      }
-    }
-
-    invariant every _, fitting in by_shape {
-      if fitting.placement is some(placed) { was_listed(placed.cutout, @checksum) }
-    }
-
-    invariant every fitting in fittings {
-      if fitting.placement is some(placed) { was_listed(placed.cutout, @checksum) }
+    invariant every shape, fitting in by_shape {
+      fitting.part.shape == shape and is_best_in_catalog(fitting, @checksum)
     }
 
     if not by_shape.has(part.shape) {
       by_shape[part.shape] = Fitting.best(part, @cutouts_for(part))
     }
-
-    fittings.push(by_shape[part.shape].renamed(part.name))
   }
 
-  fittings
+  by_shape
 }
 
 fn Fitter.cutouts_for(self, part: Part) -> List<Cutout> {
