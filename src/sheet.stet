@@ -7,13 +7,17 @@ import ./layout { Layout, Piece }
 // Each column's heading and alignment.
 type Column = (Text, unicode.Align)
 
-const too_large_columns: List<Column> = [("Part", :left), ("Size (mm)", :left)]
+// Columns come in these groups.
+const part_columns: List<Column> = [("Part", :left), ("Size (mm)", :left)]
 const turn_columns: List<Column> = [("Turn", :right)]
 const cutout_columns: List<Column> = [("Cutout", :right), ("Shape (mm)", :left)]
 const spot_columns: List<Column> = [("X (mm)", :right), ("Y (mm)", :right)]
-const placed_columns: List<Column> = too_large_columns + turn_columns + cutout_columns
+
+// Each section's table is some of those groups.
+const placed_columns: List<Column> = part_columns + turn_columns + cutout_columns
 const tray_columns: List<Column> = placed_columns + spot_columns
-const off_tray_columns: List<Column> = too_large_columns + cutout_columns
+const off_tray_columns: List<Column> = part_columns + cutout_columns
+const too_large_columns: List<Column> = part_columns
 
 // The placed parts and then those that are too large, each in the kit's order.
 pub fn format(fittings: [Fitting]) -> Text {
@@ -46,7 +50,7 @@ pub fn format_layout(layout: Layout) -> Text {
       + "\n"
       + section("Too large for the tray", off_tray_columns, off_tray_rows(layout.pieces))
       + "\n"
-      + section("Too large", too_large_columns, no_cutout_rows(layout.pieces))
+      + section("Too large", too_large_columns, too_large_rows(fittings_of(layout.pieces)))
 
   var on_trays = List.filled(layout.tray_count, List<List<Text>>())
   var off_tray = List<List<Text>>(), too_large = List<List<Text>>()
@@ -57,7 +61,7 @@ pub fn format_layout(layout: Layout) -> Text {
     }
 
     invariant off_tray == off_tray_rows(layout.pieces[..at])
-    invariant too_large == no_cutout_rows(layout.pieces[..at])
+    invariant too_large == too_large_rows(fittings_of(layout.pieces[..at]))
 
     cells = piece_row(piece)
     if piece.spot is some(spot) {
@@ -118,24 +122,31 @@ fn section(title: Str, columns: [Column], take rows: List<List<Text>>) -> Text {
   title_line + unicode.format_table(rows, columns.map(column => column.1))
 }
 
+// The cells for `placed_columns`, or for `too_large_columns` if the part has no cutout.
 fn row(fitting: Fitting) -> List<Text> {
   claim result == expected_row(fitting)
 
-  cells: List<Text> = [fitting.part.name, part_size(fitting.part.shape)]
-  placement = fitting.placement else return cells
-  cutout = placement.cutout
-  cells + ["{placement.turn.degrees}", "{cutout.number}", describe(cutout.shape)]
+  part = fitting.part
+  placed = fitting.placement else return [part.name, part_size(part.shape)]
+  cutout = placed.cutout
+  turn = "{placed.turn.degrees}"
+  [part.name, part_size(part.shape), turn, "{cutout.number}", describe(cutout.shape)]
 }
 
+// The cells for `tray_columns`, `off_tray_columns` or `too_large_columns`.
 fn piece_row(piece: Piece) -> List<Text> {
   claim result == expected_piece_row(piece)
 
-  var cells = row(piece.fitting)
-  if piece.spot is some(spot) { return cells + [millimetres(spot.x), millimetres(spot.y)] }
+  fitting = piece.fitting
+  if piece.spot is some(spot) {
+    return row(fitting) + [millimetres(spot.x), millimetres(spot.y)]
+  }
+
+  placed = fitting.placement else return row(fitting)
 
   // A pocket that isn't on a tray doesn't lie either way, so its part has no turn.
-  if piece.fitting.placement is not none { _ = cells.remove(2) }
-  cells
+  cutout = placed.cutout
+  [fitting.part.name, part_size(fitting.part.shape), "{cutout.number}", describe(cutout.shape)]
 }
 
 fn part_size(shape: Shape) -> Text {
@@ -198,9 +209,7 @@ spec fn off_tray_rows(pieces: [Piece]) -> List<List<Text>> {
     .map(expected_piece_row)
 }
 
-spec fn no_cutout_rows(pieces: [Piece]) -> List<List<Text>> {
-  pieces.filter(piece => piece.fitting.placement is none).map(expected_piece_row)
-}
+spec fn fittings_of(pieces: [Piece]) -> List<Fitting> { pieces.map(piece => piece.fitting) }
 
 spec fn expected_piece_row(piece: Piece) -> List<Text> {
   cells = expected_row(piece.fitting)
