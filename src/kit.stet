@@ -51,19 +51,29 @@ pub Mistake is Shown {
   }
 }
 
-fn is_visible(c: Char) -> Bool { not c.is_space() and not unicode.is_default_ignorable(c) }
-
+// A kit with several mistakes gets the message of the first pass that finds one, whatever its line.
 pub fn parse(text: Str) -> List<Part> {
   // No line of the kit is hidden inside another line's cell.
   claim if succeeds { has_no_line_break(cells_of(text)) }
 
   // No size in millimetres is taken for tenths, and no quantity of 1.000 for 1.
-  claim if succeeds { numbers_have_no_point(cells_of(text)) }
+  claim if succeeds { kit_has_no_decimal_point(cells_of(text)) }
 
+  // `csv.decode` accepts line breaks and decimal points, and its rows keep no trace of most. So
+  // each gets a pass over the cells as they were written. Line breaks and bad CSV come first, since
+  // after a stray quote the cells aren't the ones that the user meant.
   check_rows_are_lines(text)
+
+  // This comes before decoding, which would refuse 10.5 without saying that sizes are in tenths.
   check_numbers_have_no_point(text)
+
+  // `csv.decode` only knows a heading by its exact spelling, so the third pass respells them. It
+  // comes after the checks, so that they and the claims above are about the user's own text.
+  respelled = with_plain_headings(text)
+
+  // The last pass reads the rows, and finds every other mistake.
   options = csv.RecordOptions { trim_cells: true, allow_missing: ["quantity"] }
-  csv.decode<Row>(with_plain_headings(text), ',', options).flat_map(row => row.pieces())
+  csv.decode<Row>(respelled, ',', options).flat_map(row => row.pieces())
 }
 
 fn Row.pieces(self) -> List<Part> {
@@ -102,16 +112,16 @@ fn check_rows_are_lines(text: Str) {
 
 // `csv.decode` takes 185.0 for 185, though someone who writes a size that way means millimetres.
 fn check_numbers_have_no_point(text: Str) {
-  claim if succeeds { numbers_have_no_point(cells_of(text)) }
-  claim if fails Mistake(_) { not numbers_have_no_point(cells_of(text)) }
+  claim if succeeds { kit_has_no_decimal_point(cells_of(text)) }
+  claim if fails Mistake(_) { not kit_has_no_decimal_point(cells_of(text)) }
 
   var reader = csv.named_reader(text, ',')
   proof csv.table_splits_at_first_record(reader.names, csv.without_bom(text, true), ',')
   columns = reader.names.map(heading => number_column(heading))
   loop {
     invariant if cells_of(text).size > 0 {
-      numbers_have_no_point(cells_of(text))
-        == have_no_point(cells_of(text)[0], csv.table_of(reader.remaining(), ','))
+      kit_has_no_decimal_point(cells_of(text))
+        == rows_have_no_decimal_point(cells_of(text)[0], csv.table_of(reader.remaining(), ','))
     }
 
     if not reader.next() { return }
@@ -123,14 +133,20 @@ fn check_numbers_have_no_point(text: Str) {
   }
 }
 
+// Both names and headings rest on this. A name is blank unless it has a visible character, and a
+// heading is read by its visible characters alone. So a change here changes both rules.
+fn is_visible(c: Char) -> Bool { not c.is_space() and not unicode.is_default_ignorable(c) }
+
+// The rule for headings is that each stands for the column that this names. `number_column` applies
+// it to the check for decimal points, and `with_plain_headings` to the reading of the rows.
+fn column_name(heading: Str) -> Text {
+  Text.from_chars(heading.char_list().filter(is_visible)).lower_ascii()
+}
+
 fn number_column(heading: Str) -> NumberColumn? {
   claim (result is not none) == is_number_heading(heading)
 
   NumberColumn.from_name(column_name(heading))
-}
-
-fn column_name(heading: Str) -> Text {
-  Text.from_chars(heading.char_list().filter(is_visible)).lower_ascii()
 }
 
 // Spells Row's own headings as `csv.decode` needs them, which then refuses one that's there twice.
@@ -159,11 +175,13 @@ spec fn has_no_line_break(rows: [List<List<u8>>]) -> Bool {
   }
 }
 
-spec fn numbers_have_no_point(rows: [List<List<u8>>]) -> Bool {
-  rows.is_empty() or have_no_point(rows[0], rows[1..])
+// This takes the whole kit, whose first row is its headings.
+spec fn kit_has_no_decimal_point(rows: [List<List<u8>>]) -> Bool {
+  rows.is_empty() or rows_have_no_decimal_point(rows[0], rows[1..])
 }
 
-spec fn have_no_point(headings: [List<u8>], rows: [List<List<u8>>]) -> Bool {
+// This takes any of the rows below the headings, such as those that are still to be checked.
+spec fn rows_have_no_decimal_point(headings: [List<u8>], rows: [List<List<u8>>]) -> Bool {
   every row in rows {
     every at in 0..min(headings.size, row.size) {
       if is_number_heading(headings[at]) { not row[at].has('.') }

@@ -48,6 +48,14 @@ test refusal {
   "saw,10"            => "a row has a different number of cells than the header, on line 3"
 }
 
+test "of several mistakes, a line break is reported first, then a point, and then any other" {
+  header = "name,length,width,note{each("", ",Name")}"
+  note = if header.ends_with("Name") { "spare,bit" } else { "spare" }
+  with_point = "{header}\nbit,0,20,{note}\nsaw,10.5,20,{note}\n"
+  expect kit_refusal("{with_point}\"file\nhandle\",9,9,{note}\n") == "{line_break}, on line 4"
+  expect kit_refusal(with_point) == "length: {point}, on line 3"
+}
+
 test "a kit needs its header" {
   expect parse(each("", "bit,250,20\n")) fails csv.RecordError { .. }
 }
