@@ -1,12 +1,31 @@
+// All that a kit gives, which is its parts or why it's refused.
+fn outcome(text: Str) -> Text {
+  parts = parse(text) catch e { return "{e}" }
+  "{parts}"
+}
+
+const line_break = "a cell has a line break in it, but a row has to be one line"
+
+const point = "has a decimal point, but a size is a whole number of tenths of a millimetre"
+
+const point_in_quantity =
+  "quantity: has a decimal point, but a quantity is a whole number of pieces"
+
+// Spaces, and marks that draw nothing. Each of these leaves a gap on the sheet, or no trace.
+const unseen: Str =
+  " \u{a0}\u{3000}\u{ad}\u{61c}\u{200b}\u{200d}\u{200e}\u{2060}\u{3164}\u{fe0f}\u{feff}"
+
+fn unseen_text(picks: [u8]) -> Text {
+  chars = unseen.char_list()
+  picks.map(pick => "{chars[Int(pick) % chars.size]}").join("")
+}
+
+// Rows
+
 test "each row is a part, even if it repeats another" {
   wrench = Part { name: "wrench, 10 mm", shape: :rectangle(1400, 220) }
   row = "\"wrench, 10 mm\",1400,220\n"
   expect parse("name,length,width\n{row}\n{row}") == [wrench, wrench]
-}
-
-test "a spreadsheet's columns are found by name" {
-  expect parse("\u{feff}width, note, name, length\r\n20, spare, bit, 250\r\n,,,\r\n")
-    == [Part { name: "bit", shape: :rectangle(250, 20) }]
 }
 
 test "a kit may have no parts" { expect parse("name,length,width\n").is_empty() }
@@ -21,14 +40,9 @@ test "every part that's written is read back, in order" (sizes: List<(Length, Le
   expect parse(text) == parts
 }
 
-fn kit_refusal(text: Str) -> Text {
-  _ = parse(text) catch e { return "{e}" }
-  "it was read"
-}
+fn after_good_row(row: Str) -> Text { outcome("name,length,width\nbit,250,20\n{row}") }
 
-fn refusal(row: Str) -> Text { kit_refusal("name,length,width\nbit,250,20\n{row}") }
-
-test refusal {
+test after_good_row {
   "saw,0,20"          => "length: must be 1 to 2147483647, on line 3"
   "saw,20,-1"         => "width: must be 1 to 2147483647, on line 3"
   "saw,2147483648,20" => "length: must be 1 to 2147483647, on line 3"
@@ -52,17 +66,32 @@ test "of several mistakes, a line break is reported first, then a point, and the
   header = "name,length,width,note{each("", ",Name")}"
   note = if header.ends_with("Name") { "spare,bit" } else { "spare" }
   with_point = "{header}\nbit,0,20,{note}\nsaw,10.5,20,{note}\n"
-  expect kit_refusal("{with_point}\"file\nhandle\",9,9,{note}\n") == "{line_break}, on line 4"
-  expect kit_refusal(with_point) == "length: {point}, on line 3"
+  expect outcome("{with_point}\"file\nhandle\",9,9,{note}\n") == "{line_break}, on line 4"
+  expect outcome(with_point) == "length: {point}, on line 3"
 }
 
-test "a kit needs its header" {
-  expect parse(each("", "bit,250,20\n")) fails csv.RecordError { .. }
+// Line breaks
+
+test "a line break in any cell is refused, on the line where that cell starts" {
+  lines = ["", "name,length,width,note", "bit,250,20,spare", "", ",,,", "saw,4200,1300,"]
+  at = each(1, 2, 4, 5)
+  column = each(0..4)
+  ending = each("\n", "\r\n")
+  inside = each("\n", "\r", "\r\n")
+
+  var edited = lines.map(line => "{line}"), cells = lines[at].split(',').map(cell => "{cell}")
+  cells[column] = each("\"{inside}{cells[column]}\"", "\"{cells[column]}{inside}\"")
+  edited[at] = cells.join(",")
+  expect outcome(edited.join(ending)) == "{line_break}, on line {at + 1}"
 }
 
-// Spaces, and marks that draw nothing. Each of these leaves a gap on the sheet, or no trace.
-const unseen: Str =
-  " \u{a0}\u{3000}\u{ad}\u{61c}\u{200b}\u{200d}\u{200e}\u{2060}\u{3164}\u{fe0f}\u{feff}"
+test "a ditto mark is refused on its own line, whichever quote comes next" {
+  next = each("saw,9,9,\"", "saw,9,\",", "\"saw, fine\",9,9,", "saw 5\" long,9,9,")
+  expect outcome("name,length,width,note\nbit,250,20,\"\nfile,9,9,\n{next}\n")
+    == "{line_break}, on line 2"
+}
+
+// Names
 
 test "a name is accepted just if some of it can be seen" (before: List<u8>, after: List<u8>) {
   seen = each("", "a", "7", "-", "é", "鋸", "🔧")
@@ -75,33 +104,7 @@ test "a name is accepted just if some of it can be seen" (before: List<u8>, afte
   }
 }
 
-fn unseen_text(picks: [u8]) -> Text {
-  chars = unseen.char_list()
-  picks.map(pick => "{chars[Int(pick) % chars.size]}").join("")
-}
-
-const line_break = "a cell has a line break in it, but a row has to be one line"
-
-test "a line break in any cell is refused, on the line where that cell starts" {
-  lines = ["", "name,length,width,note", "bit,250,20,spare", "", ",,,", "saw,4200,1300,"]
-  at = each(1, 2, 4, 5)
-  column = each(0..4)
-  ending = each("\n", "\r\n")
-  inside = each("\n", "\r", "\r\n")
-
-  var edited = lines.map(line => "{line}"), cells = lines[at].split(',').map(cell => "{cell}")
-  cells[column] = each("\"{inside}{cells[column]}\"", "\"{cells[column]}{inside}\"")
-  edited[at] = cells.join(",")
-  expect kit_refusal(edited.join(ending)) == "{line_break}, on line {at + 1}"
-}
-
-test "a ditto mark is refused on its own line, whichever quote comes next" {
-  next = each("saw,9,9,\"", "saw,9,\",", "\"saw, fine\",9,9,", "saw 5\" long,9,9,")
-  expect kit_refusal("name,length,width,note\nbit,250,20,\"\nfile,9,9,\n{next}\n")
-    == "{line_break}, on line 2"
-}
-
-const point = "has a decimal point, but a size is a whole number of tenths of a millimetre"
+// Sizes
 
 test "a size is read as it's written, or refused if it has a point" (size: Length, other: Length) {
   (column, across) = each(("length", "width"), ("width", "length"))
@@ -111,8 +114,7 @@ test "a size is read as it's written, or refused if it has a point" (size: Lengt
     == [Part { name: "bit 5.5", shape: :rectangle(length, width) }]
 
   written = each("{size}.0", "{size}.000", "{size}.", " {size}.5 ", "\"{size}.0\"", ".{size}")
-  expect kit_refusal("{header}\nrev 2.0,{other},bit 5.5,{written}\n")
-    == "{column}: {point}, on line 3"
+  expect outcome("{header}\nrev 2.0,{other},bit 5.5,{written}\n") == "{column}: {point}, on line 3"
 }
 
 test "round matches whatever its capitals and padding" (diameter: Length, capitals: [Bool; 5]) {
@@ -140,6 +142,8 @@ test "any other width is read just as a length is" (size: Length) {
   expect shape_of("7", cell)?.box_size().1 == shape_of(cell, "7")?.box_size().0
 }
 
+// Quantities
+
 type Pieces = Int where 1 <= it <= 1000
 data Line { length: Length, width: Length, quantity: Pieces?, is_after_blank_row: Bool }
 type Lines = List<Line> where it.size <= 8
@@ -163,21 +167,18 @@ test "each line gives its quantity of parts, in order and at its size" (lines: L
   expect parse(text) == parts
 }
 
-// How many parts a row with this quantity gives, or why it's refused.
-fn pieces(quantity: Str) -> Text {
-  parts = parse("name,length,width,quantity\nbit,250,20,{quantity}\n") catch e { return "{e}" }
-  "{parts.size}"
+fn with_quantity(cell: Str) -> Text { outcome("name,length,width,quantity\nbit,250,20,{cell}\n") }
+
+fn bits(count: Size) -> Text {
+  "{List.filled(count, Part { name: "bit", shape: :rectangle(250, 20) })}"
 }
 
-const point_in_quantity =
-  "quantity: has a decimal point, but a quantity is a whole number of pieces"
-
-test pieces {
-  ""          => "1"
-  " \t"       => "1"
-  "1"         => "1"
-  " 3 "       => "3"
-  "1000"      => "1000"
+test with_quantity {
+  ""          => bits(1)
+  " \t"       => bits(1)
+  "1"         => bits(1)
+  " 3 "       => bits(3)
+  "1000"      => bits(1000)
   "0"         => "quantity: must be 1 to 1000, on line 2"
   "-1"        => "quantity: must be 1 to 1000, on line 2"
   "1001"      => "quantity: must be 1 to 1000, on line 2"
@@ -189,7 +190,18 @@ test pieces {
 }
 
 test "a row that has only a quantity isn't skipped as blank" {
-  expect kit_refusal("name,length,width,quantity\n,,,4\n") == "name: can't be blank, on line 2"
+  expect outcome("name,length,width,quantity\n,,,4\n") == "name: can't be blank, on line 2"
+}
+
+// Headings
+
+test "a kit needs its header" {
+  expect parse(each("", "bit,250,20\n")) fails csv.RecordError { .. }
+}
+
+test "a spreadsheet's columns are found by name" {
+  expect parse("\u{feff}width, note, name, length\r\n20, spare, bit, 250\r\n,,,\r\n")
+    == [Part { name: "bit", shape: :rectangle(250, 20) }]
 }
 
 test "a heading's capitals change neither the parts nor a refusal" (capitals: [Bool; 26]) {
@@ -201,27 +213,21 @@ test "a heading's capitals change neither the parts nor a refusal" (capitals: [B
   top = each("\n\n{header}", "\u{feff}\r\n\r\n {header}\t")
   bit = Part { name: "Bit", shape: :rectangle(250, 20) }
   expect parse("{top}\nBit,250,20,2\n") == [bit, bit]
-  expect kit_refusal("{top}\nBit,250.0,20,2\n") == "length: {point}, on line 4"
-  expect kit_refusal("{top}\nBit,250,20.0,2\n") == "width: {point}, on line 4"
-  expect kit_refusal("{top}\nBit,250,20,2.0\n") == "{point_in_quantity}, on line 4"
-  expect kit_refusal("{top}\nBit,250,20,0\n") == "quantity: must be 1 to 1000, on line 4"
+  expect outcome("{top}\nBit,250.0,20,2\n") == "length: {point}, on line 4"
+  expect outcome("{top}\nBit,250,20.0,2\n") == "width: {point}, on line 4"
+  expect outcome("{top}\nBit,250,20,2.0\n") == "{point_in_quantity}, on line 4"
+  expect outcome("{top}\nBit,250,20,0\n") == "quantity: must be 1 to 1000, on line 4"
 }
 
 test "a kit that has one of the four headings twice is refused, even if it has no parts" {
   again = each("NAME", "Length", " width", "quantity", "\"Quantity\"")
-  expect kit_refusal("\nname,length,width,quantity,{again}\n{each("", "bit,250,20,1,1\n")}")
+  expect outcome("\nname,length,width,quantity,{again}\n{each("", "bit,250,20,1,1\n")}")
     == "two columns have the same name, on line 2"
 }
 
 test "ignored headings may differ by their capitals alone" {
   expect parse("Name,Note,note,length,width\nbit,a,b,250,20\n")
     == [Part { name: "bit", shape: :rectangle(250, 20) }]
-}
-
-// All that a kit gives, which is its parts or why it's refused.
-fn outcome(text: Str) -> Text {
-  parts = parse(text) catch e { return "{e}" }
-  "{parts}"
 }
 
 test "a kit is read as if its headings were just what can be seen" (marks: List<(u8, u8)>) {
@@ -247,7 +253,7 @@ test "a kit is read as if its headings were just what can be seen" (marks: List<
 // A character is left out of a heading just if it's blank as a name.
 fn expect_same_in_name_and_heading(c: Char) {
   if c is '"' | '\n' | '\r' { return }  // These have their own tests.
-  is_blank = kit_refusal("name,length,width\n\"{c}\",250,20\n") != "it was read"
+  is_blank = outcome("name,length,width\n\"{c}\",250,20\n") == "name: can't be blank, on line 2"
   expect parse("name,length,width,\"quan{c}tity\"\nbit,250,20,3\n").size
     == if is_blank { 3 } else { 1 }
 }
