@@ -3,8 +3,15 @@ import server/scenarios { CommandResult, run_command, start_command }
 
 const sample_kit: [u8] = embed "../testdata/kit.csv"
 
-fn with_kit(contents: [u8], scene: fn()) {
-  scenarios.run(main, autostart: false, files: [("kit.csv", contents)], scene)
+// Runs the command line on a machine where kit.csv holds this kit. The catalog has to be in
+// testdata/, since the library can't see the simulated disk.
+fn run_with_kit(command_line: Str, kit_text: [u8]) -> CommandResult {
+  var result = CommandResult {}
+  scenarios.run(main, autostart: false, files: [("kit.csv", kit_text)], () => {
+    result = run_command(command_line)
+  })
+
+  result
 }
 
 const sample_sheet = """
@@ -21,9 +28,8 @@ const sample_sheet = """
   """
 
 test "it prints the cut sheet, and the parts that it couldn't place" with scenarios {
-  with_kit(sample_kit, () => {
-    expect run_command("testdata/catalog.txt kit.csv") == CommandResult { stdout: sample_sheet }
-  })
+  expect run_with_kit("testdata/catalog.txt kit.csv", sample_kit)
+    == CommandResult { stdout: sample_sheet }
 }
 
 fn refused(message: Str) -> CommandResult {
@@ -31,27 +37,20 @@ fn refused(message: Str) -> CommandResult {
 }
 
 test "a mistake in either file is reported, and no sheet is printed" with scenarios {
-  with_kit("name,length,width\nbit,250,20\nsaw,0,20\n", () => {
-    expect run_command("testdata/catalog.txt kit.csv")
-      == refused("kit.csv: length: must be 1 to 2147483647, on line 3")
-    expect run_command("testdata/catalog.txt missing.csv")
-      == refused("missing.csv: no such file or folder")
-    expect run_command("testdata/catalogs/repeated-number.txt kit.csv")
-      == refused("testdata/catalogs/repeated-number.txt: two cutouts have the number 7")
-  })
+  kit_text = "name,length,width\nbit,250,20\nsaw,0,20\n"
+  expect run_with_kit("testdata/catalog.txt kit.csv", kit_text)
+    == refused("kit.csv: length: must be 1 to 2147483647, on line 3")
+  expect run_with_kit("testdata/catalog.txt missing.csv", kit_text)
+    == refused("missing.csv: no such file or folder")
+  expect run_with_kit("testdata/catalogs/repeated-number.txt kit.csv", kit_text)
+    == refused("testdata/catalogs/repeated-number.txt: two cutouts have the number 7")
 }
 
 test "a reader that goes away ends the tool with 141" with scenarios {
-  with_kit(sample_kit, () => {
+  scenarios.run(main, autostart: false, files: [("kit.csv", sample_kit)], () => {
     process = start_command("testdata/catalog.txt kit.csv")
     process.close_output()
     expect process.wait_for_exit(1m) == 141
-  })
-}
-
-fn expect_result(kit_text: Str, expected: CommandResult) {
-  with_kit(kit_text, () => {
-    expect run_command("testdata/catalogs/sockets.txt kit.csv") == expected
   })
 }
 
@@ -67,14 +66,15 @@ test "ditto marks are refused, since the parts between them would vanish" with s
     pliers,1850,550,red
 
     """
-  expect_result(kit_text, refused("kit.csv: {line_break}, on line 3"))
+  expect run_with_kit("testdata/catalogs/sockets.txt kit.csv", kit_text)
+    == refused("kit.csv: {line_break}, on line 3")
 }
 
 test "a note of two lines is refused at its first" with scenarios {
-  expect_result(
-    "name,length,width,note\r\nratchet,2000,350,chrome\r\n\r\npliers,1850,550,\"red\r\nhandles\"\r\n",
-    refused("kit.csv: {line_break}, on line 4"),
-  )
+  kit_text = "name,length,width,note\r\nratchet,2000,350,chrome\r\n\r\n"
+    + "pliers,1850,550,\"red\r\nhandles\"\r\n"
+  expect run_with_kit("testdata/catalogs/sockets.txt kit.csv", kit_text)
+    == refused("kit.csv: {line_break}, on line 4")
 }
 
 test "a cell on one line may have commas, doubled quotes and points" with scenarios {
@@ -92,23 +92,21 @@ test "a cell on one line may have commas, doubled quotes and points" with scenar
     Too large: 0 parts
 
     """
-  expect_result(kit_text, CommandResult { stdout })
+  expect run_with_kit("testdata/catalogs/sockets.txt kit.csv", kit_text) == CommandResult { stdout }
 }
 
 const point = "has a decimal point, but a size is a whole number of tenths of a millimetre"
 
 test "millimetres are refused, and not taken for tenths" with scenarios {
-  expect_result(
-    "name,length,width\npliers,185.0,55.0\n",
-    refused("kit.csv: length: {point}, on line 2"),
-  )
+  kit_text = "name,length,width\npliers,185.0,55.0\n"
+  expect run_with_kit("testdata/catalogs/sockets.txt kit.csv", kit_text)
+    == refused("kit.csv: length: {point}, on line 2")
 }
 
 test "the message names the column that has the point" with scenarios {
-  expect_result(
-    "name,length,width\nratchet,2000,350\npliers,1850,550.00\n",
-    refused("kit.csv: width: {point}, on line 3"),
-  )
+  kit_text = "name,length,width\nratchet,2000,350\npliers,1850,550.00\n"
+  expect run_with_kit("testdata/catalogs/sockets.txt kit.csv", kit_text)
+    == refused("kit.csv: width: {point}, on line 3")
 }
 
 test "a quantity gets a pocket, or a row as too large, for each piece" with scenarios {
@@ -136,14 +134,13 @@ test "a quantity gets a pocket, or a row as too large, for each piece" with scen
     hacksaw  420.0 x 130.0
 
     """
-  expect_result(kit_text, CommandResult { stdout })
+  expect run_with_kit("testdata/catalogs/sockets.txt kit.csv", kit_text) == CommandResult { stdout }
 }
 
 test "a quantity of 0 is refused" with scenarios {
-  expect_result(
-    "name,length,width,quantity\nratchet,2000,350,1\nsocket 10,180,180,0\n",
-    refused("kit.csv: quantity: must be 1 to 1000, on line 3"),
-  )
+  kit_text = "name,length,width,quantity\nratchet,2000,350,1\nsocket 10,180,180,0\n"
+  expect run_with_kit("testdata/catalogs/sockets.txt kit.csv", kit_text)
+    == refused("kit.csv: quantity: must be 1 to 1000, on line 3")
 }
 
 test "headings match whatever their capitals, and qty is ignored" with scenarios {
@@ -157,14 +154,8 @@ test "headings match whatever their capitals, and qty is ignored" with scenarios
     Too large: 0 parts
 
     """
-  expect_result(
-    "Quantity,NAME,Width,Length,qty\n2,socket 13,220,220,5\n1,pliers,550,1850,5\n",
-    CommandResult { stdout },
-  )
-}
-
-fn expect_sheet(command: Str, kit_text: Str, stdout: Str) {
-  with_kit(kit_text, () => { expect run_command(command) == CommandResult { stdout } })
+  kit_text = "Quantity,NAME,Width,Length,qty\n2,socket 13,220,220,5\n1,pliers,550,1850,5\n"
+  expect run_with_kit("testdata/catalogs/sockets.txt kit.csv", kit_text) == CommandResult { stdout }
 }
 
 test "with a tray, each pocket gets a spot" with scenarios {
@@ -192,7 +183,8 @@ test "with a tray, each pocket gets a spot" with scenarios {
     hacksaw  420.0 x 130.0
 
     """
-  expect_sheet("testdata/catalogs/three.txt kit.csv --tray 3000x2000", kit_text, stdout)
+  expect run_with_kit("testdata/catalogs/three.txt kit.csv --tray 3000x2000", kit_text)
+    == CommandResult { stdout }
 }
 
 test "a kit spills onto a second tray, and small parts fill the first one's gaps" with scenarios {
@@ -251,7 +243,8 @@ test "a kit spills onto a second tray, and small parts fill the first one's gaps
     hacksaw  420.0 x 130.0
 
     """
-  expect_sheet("testdata/catalogs/stock.txt kit.csv --tray 4250x2840", kit_text, stdout)
+  expect run_with_kit("testdata/catalogs/stock.txt kit.csv --tray 4250x2840", kit_text)
+    == CommandResult { stdout }
 }
 
 test "exactly the wall is enough" with scenarios {
@@ -271,11 +264,10 @@ test "exactly the wall is enough" with scenarios {
     Too large: 0 parts
 
     """
-  expect_sheet(
+  expect run_with_kit(
     "--tray 2150x950 --wall 50 testdata/catalogs/one-rectangle.txt kit.csv",
     kit_text,
-    stdout,
-  )
+  ) == CommandResult { stdout }
 }
 
 test "a tenth less than the wall isn't enough" with scenarios {
@@ -304,11 +296,10 @@ test "a tenth less than the wall isn't enough" with scenarios {
     Too large: 0 parts
 
     """
-  expect_sheet(
+  expect run_with_kit(
     "testdata/catalogs/one-rectangle.txt kit.csv --tray 2149x949 --wall 50",
     kit_text,
-    stdout,
-  )
+  ) == CommandResult { stdout }
 }
 
 test "a part keeps its cutout, even if only a larger one would fit the tray" with scenarios {
@@ -339,7 +330,8 @@ test "a part keeps its cutout, even if only a larger one would fit the tray" wit
     hacksaw  420.0 x 130.0
 
     """
-  expect_sheet("testdata/catalogs/long.txt kit.csv --tray 1700x2400", kit_text, stdout)
+  expect run_with_kit("testdata/catalogs/long.txt kit.csv --tray 1700x2400", kit_text)
+    == CommandResult { stdout }
 }
 
 test "the largest tray takes the largest pockets" with scenarios {
@@ -368,11 +360,10 @@ test "the largest tray takes the largest pockets" with scenarios {
     Too large: 0 parts
 
     """
-  expect_sheet(
+  expect run_with_kit(
     "testdata/catalogs/huge.txt kit.csv --tray 2147483647x2147483647 --wall 1",
     kit_text,
-    stdout,
-  )
+  ) == CommandResult { stdout }
 }
 
 test "a kit that's too large for the tray takes no trays" with scenarios {
@@ -387,16 +378,11 @@ test "a kit that's too large for the tray takes no trays" with scenarios {
     Too large: 0 parts
 
     """
-  expect_sheet("testdata/catalogs/one-circle.txt kit.csv --tray 520x519", kit_text, stdout)
+  expect run_with_kit("testdata/catalogs/one-circle.txt kit.csv --tray 520x519", kit_text)
+    == CommandResult { stdout }
 }
 
-fn expect_refusal(options: Str, message: Str) {
-  with_kit("name,length,width\nbit,250,70\n", () => {
-    expect run_command("testdata/catalogs/one-circle.txt kit.csv {options}")
-      == refused("{message} (see --help)")
-  })
-}
-
+const one_bit = "name,length,width\nbit,250,70\n"
 const size_rule = "tenths of a millimetre, in digits alone, from 1 to 2147483647"
 
 test "a tray that isn't two sizes in digits is refused" with scenarios {
@@ -412,20 +398,28 @@ test "a tray that isn't two sizes in digits is refused" with scenarios {
     "0x2840",
     "4250x2147483648",
   )
-  expect_refusal("--tray {tray}", "--tray must be LENGTHxWIDTH, each in {size_rule}")
+  expect run_with_kit("testdata/catalogs/one-circle.txt kit.csv --tray {tray}", one_bit)
+    == refused("--tray must be LENGTHxWIDTH, each in {size_rule} (see --help)")
 }
 
 test "a wall that isn't a size in digits is refused" with scenarios {
   wall = each("0", "-80", "+80", "8.0", "1e2", "1_0", "2147483648", "99999999999999999999")
-  expect_refusal("--tray 4250x2840 --wall {wall}", "--wall must be {size_rule}")
+  expect run_with_kit(
+    "testdata/catalogs/one-circle.txt kit.csv --tray 4250x2840 --wall {wall}",
+    one_bit,
+  ) == refused("--wall must be {size_rule} (see --help)")
 }
 
 test "a wall needs a tray, even if it's the usual one" with scenarios {
-  expect_refusal("--wall {each(80, 100)}", "--wall needs --tray")
+  expect run_with_kit("testdata/catalogs/one-circle.txt kit.csv --wall {each(80, 100)}", one_bit)
+    == refused("--wall needs --tray (see --help)")
 }
 
 test "a second value can't hide a wrong one" with scenarios {
-  expect_refusal("--tray 0x0 --tray 4250x2840", "--tray was given twice")
+  expect run_with_kit(
+    "testdata/catalogs/one-circle.txt kit.csv --tray 0x0 --tray 4250x2840",
+    one_bit,
+  ) == refused("--tray was given twice (see --help)")
 }
 
 test "a round part gets a narrower circle than a square of its size" with scenarios {
@@ -450,7 +444,8 @@ test "a round part gets a narrower circle than a square of its size" with scenar
     Too large: 0 parts
 
     """
-  expect_sheet("testdata/catalogs/socket-set.txt kit.csv", kit_text, stdout)
+  expect run_with_kit("testdata/catalogs/socket-set.txt kit.csv", kit_text)
+    == CommandResult { stdout }
 }
 
 test "exactly 6 mm is enough for a round part, and a tie goes to the lower number" with scenarios {
@@ -478,7 +473,8 @@ test "exactly 6 mm is enough for a round part, and a tie goes to the lower numbe
     disc  round 34.1
 
     """
-  expect_sheet("testdata/catalogs/near-circles.txt kit.csv", kit_text, stdout)
+  expect run_with_kit("testdata/catalogs/near-circles.txt kit.csv", kit_text)
+    == CommandResult { stdout }
 }
 
 test "round may have capitals, padding or quotes, and may be a part's name" with scenarios {
@@ -499,7 +495,8 @@ test "round may have capitals, padding or quotes, and may be a part's name" with
     Too large: 0 parts
 
     """
-  expect_sheet("testdata/catalogs/socket-set.txt kit.csv", kit_text, stdout)
+  expect run_with_kit("testdata/catalogs/socket-set.txt kit.csv", kit_text)
+    == CommandResult { stdout }
 }
 
 test "round parts are laid on trays like any others" with scenarios {
@@ -535,7 +532,8 @@ test "round parts are laid on trays like any others" with scenarios {
     saw blade  round 190.0
 
     """
-  expect_sheet("testdata/catalogs/discs.txt kit.csv --tray 1800x1200 --wall 80", kit_text, stdout)
+  expect run_with_kit("testdata/catalogs/discs.txt kit.csv --tray 1800x1200 --wall 80", kit_text)
+    == CommandResult { stdout }
 }
 
 test "the largest circle takes a round part that's 6 mm less" with scenarios {
@@ -557,7 +555,8 @@ test "the largest circle takes a round part that's 6 mm less" with scenarios {
     largest  round 214748364.7
 
     """
-  expect_sheet("testdata/catalogs/huge-circle.txt kit.csv", kit_text, stdout)
+  expect run_with_kit("testdata/catalogs/huge-circle.txt kit.csv", kit_text)
+    == CommandResult { stdout }
 }
 
 test "a round part gets a rectangle if no circle is large enough" with scenarios {
@@ -572,34 +571,25 @@ test "a round part gets a rectangle if no circle is large enough" with scenarios
     Too large: 0 parts
 
     """
-  expect_sheet("testdata/catalogs/stock.txt kit.csv", kit_text, stdout)
-}
-
-fn expect_rows_refused(rows: Str, message: Str) {
-  with_kit("name,length,width\n{rows}", () => {
-    expect run_command("testdata/catalogs/socket-set.txt kit.csv") == refused("kit.csv: {message}")
-  })
+  expect run_with_kit("testdata/catalogs/stock.txt kit.csv", kit_text) == CommandResult { stdout }
 }
 
 test "round is refused as a length" with scenarios {
-  expect_rows_refused("socket 19,round,260\n", "length: must be a whole number, on line 2")
+  kit_text = "name,length,width\nsocket 19,round,260\n"
+  expect run_with_kit("testdata/catalogs/socket-set.txt kit.csv", kit_text)
+    == refused("kit.csv: length: must be a whole number, on line 2")
 }
 
 test "any other word is refused as a width" with scenarios {
-  expect_rows_refused(
-    "socket 19,260,round\nhandle,260,oval\n",
-    "width: must be a whole number, or round, on line 3",
-  )
+  kit_text = "name,length,width\nsocket 19,260,round\nhandle,260,oval\n"
+  expect run_with_kit("testdata/catalogs/socket-set.txt kit.csv", kit_text)
+    == refused("kit.csv: width: must be a whole number, or round, on line 3")
 }
 
 test "a diameter in millimetres is refused" with scenarios {
-  expect_rows_refused("socket 19,26.0,round\n", "length: {point}, on line 2")
-}
-
-fn expect_sample_result(kit_text: Str, expected: CommandResult) {
-  with_kit(kit_text, () => {
-    expect run_command("testdata/catalog.txt kit.csv") == expected
-  })
+  kit_text = "name,length,width\nsocket 19,26.0,round\n"
+  expect run_with_kit("testdata/catalogs/socket-set.txt kit.csv", kit_text)
+    == refused("kit.csv: length: {point}, on line 2")
 }
 
 test "a quantity counts, though its heading has a character that can't be seen" with scenarios {
@@ -614,7 +604,8 @@ test "a quantity counts, though its heading has a character that can't be seen" 
     Too large: 0 parts
 
     """
-  expect_sample_result("name,length,width,{heading}\npliers,1000,400,3\n", CommandResult { stdout })
+  kit_text = "name,length,width,{heading}\npliers,1000,400,3\n"
+  expect run_with_kit("testdata/catalog.txt kit.csv", kit_text) == CommandResult { stdout }
 }
 
 test "a second byte-order mark doesn't hide the first heading" with scenarios {
@@ -633,7 +624,7 @@ test "a second byte-order mark doesn't hide the first heading" with scenarios {
     hacksaw  420.0 x 130.0
 
     """
-  expect_sample_result(kit_text, CommandResult { stdout })
+  expect run_with_kit("testdata/catalog.txt kit.csv", kit_text) == CommandResult { stdout }
 }
 
 test "unseen characters are left out of all four headings, but not of a name" with scenarios {
@@ -650,22 +641,20 @@ test "unseen characters are left out of all four headings, but not of a name" wi
     Too large: 0 parts
 
     """
-  expect_sample_result(kit_text, CommandResult { stdout })
+  expect run_with_kit("testdata/catalog.txt kit.csv", kit_text) == CommandResult { stdout }
 }
 
 test "two headings that both read as quantity are refused" with scenarios {
-  expect_sample_result(
-    "name,length,width,quantity,quantity\u{a0}\npliers,1000,400,1,3\n",
-    refused("kit.csv: two columns have the same name, on line 1"),
-  )
+  kit_text = "name,length,width,quantity,quantity\u{a0}\npliers,1000,400,1,3\n"
+  expect run_with_kit("testdata/catalog.txt kit.csv", kit_text)
+    == refused("kit.csv: two columns have the same name, on line 1")
 }
 
 test "a decimal point is refused under a heading that reads as quantity" with scenarios {
   rule = "a quantity is a whole number of pieces"
-  expect_sample_result(
-    "name,length,width,quantity\u{200b}\npliers,1000,400,1.000\n",
-    refused("kit.csv: quantity: has a decimal point, but {rule}, on line 2"),
-  )
+  kit_text = "name,length,width,quantity\u{200b}\npliers,1000,400,1.000\n"
+  expect run_with_kit("testdata/catalog.txt kit.csv", kit_text)
+    == refused("kit.csv: quantity: has a decimal point, but {rule}, on line 2")
 }
 
 test "other headings are ignored, even two that look the same" with scenarios {
@@ -677,10 +666,8 @@ test "other headings are ignored, even two that look the same" with scenarios {
     Too large: 0 parts
 
     """
-  expect_sample_result(
-    "name,length,width,Quantity (pcs),note,note\u{a0}\npliers,1000,400,3,red,spare\n",
-    CommandResult { stdout },
-  )
+  kit_text = "name,length,width,Quantity (pcs),note,note\u{a0}\npliers,1000,400,3,red,spare\n"
+  expect run_with_kit("testdata/catalog.txt kit.csv", kit_text) == CommandResult { stdout }
 }
 
 test "parts of one size get one cutout, and each keeps its own name and turn" with scenarios {
@@ -709,5 +696,5 @@ test "parts of one size get one cutout, and each keeps its own name and turn" wi
     Too large: 0 parts
 
     """
-  expect_sample_result(kit_text, CommandResult { stdout })
+  expect run_with_kit("testdata/catalog.txt kit.csv", kit_text) == CommandResult { stdout }
 }
