@@ -66,6 +66,37 @@ test "parts of one size get one cutout, and each keeps its own name and turn" wi
   expect run_with_kit("testdata/catalog.txt kit.csv", kit_text) == CommandResult { stdout }
 }
 
+test "in an untidy catalog, a tie goes to the lower number, and a diagonal fits exactly"
+    with scenarios {
+  kit_text = "name,length,width\npliers,1000,400\ntape measure,400,300\nlevel,401,300\n"
+  stdout = """
+    Placed: 3 parts
+    Part          Size (mm)     Turn  Cutout  Shape (mm)
+    pliers        100.0 x 40.0    90       9  rectangle 48.0 x 125.0
+    tape measure  40.0 x 30.0      0       0  circle 56.0
+    level         40.1 x 30.0      0       9  rectangle 48.0 x 125.0
+
+    Too large: 0 parts
+
+    """
+  expect run_with_kit("testdata/catalogs/untidy-tie.txt kit.csv", kit_text)
+    == CommandResult { stdout }
+}
+
+test "an empty catalog makes every part too large" with scenarios {
+  kit_text = "name,length,width\npliers,1000,400\nsocket,260,round\n"
+  stdout = """
+    Placed: 0 parts
+
+    Too large: 2 parts
+    Part    Size (mm)
+    pliers  100.0 x 40.0
+    socket  round 26.0
+
+    """
+  expect run_with_kit("testdata/catalogs/empty.txt kit.csv", kit_text) == CommandResult { stdout }
+}
+
 test "a mistake in either file is reported, and no sheet is printed" with scenarios {
   kit_text = "name,length,width\nbit,250,20\nsaw,0,20\n"
   expect run_with_kit("testdata/catalog.txt kit.csv", kit_text)
@@ -74,6 +105,12 @@ test "a mistake in either file is reported, and no sheet is printed" with scenar
     == refused("missing.csv: no such file or folder")
   expect run_with_kit("testdata/catalogs/repeated-number.txt kit.csv", kit_text)
     == refused("testdata/catalogs/repeated-number.txt: two cutouts have the number 7")
+}
+
+test "a rectangle and a circle can't share a number" with scenarios {
+  kit_text = "name,length,width\npliers,1000,400\n"
+  expect run_with_kit("testdata/catalogs/repeated-across-shapes.txt kit.csv", kit_text)
+    == refused("testdata/catalogs/repeated-across-shapes.txt: two cutouts have the number 7")
 }
 
 test "a reader that goes away ends the tool with 141" with scenarios {

@@ -1,4 +1,4 @@
-// What a kit's cells may hold: notes, sizes and quantities.
+// What a kit's cells may hold: notes, sizes, names and quantities.
 import server/scenarios { CommandResult }
 import ../main { refused, run_with_kit }
 
@@ -61,6 +61,12 @@ test "the message names the column that has the point" with scenarios {
   kit_text = "name,length,width\nratchet,2000,350\npliers,1850,550.00\n"
   expect run_with_kit("testdata/catalogs/sockets.txt kit.csv", kit_text)
     == refused("kit.csv: width: {point}, on line 3")
+}
+
+test "a name that can't be seen is refused" with scenarios {
+  kit_text = "name,length,width\npliers,1000,400\n\u{200b}\u{a0},260,round\n"
+  expect run_with_kit("testdata/catalogs/one-of-each.txt kit.csv", kit_text)
+    == refused("kit.csv: name: can't be blank, on line 3")
 }
 
 test "a quantity gets a pocket, or a row as too large, for each piece" with scenarios {

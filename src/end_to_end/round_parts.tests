@@ -165,3 +165,26 @@ test "round parts are laid on trays like any others" with scenarios {
   expect run_with_kit("testdata/catalogs/discs.txt kit.csv --tray 1800x1200 --wall 80", kit_text)
     == CommandResult { stdout }
 }
+
+test "a round part isn't turned on a tray, even in a rectangle that is" with scenarios {
+  kit_text =
+    "name,length,width\nsocket,260,round\ncap,261,round\ntape roll,840,round\nlid,841,round\n"
+  stdout = """
+    Placed: 3 parts on 1 tray (220.0 x 110.0 mm, walls 10.0 mm)
+
+    Tray 1: 3 parts
+    Part       Size (mm)   Turn  Cutout  Shape (mm)              X (mm)  Y (mm)
+    socket     round 26.0     0       1  rectangle 32.0 x 32.0    170.0    56.2
+    cap        round 26.1     0       2  circle 36.2              170.0    10.0
+    tape roll  round 84.0     0       3  rectangle 150.0 x 90.0    10.0    10.0
+
+    Too large for the tray: 0 parts
+
+    Too large: 1 part
+    Part  Size (mm)
+    lid   round 84.1
+
+    """
+  expect run_with_kit("testdata/catalogs/square-or-circle.txt kit.csv --tray 2200x1100", kit_text)
+    == CommandResult { stdout }
+}

@@ -5,6 +5,27 @@ import ../main { refused, run_with_kit }
 const one_bit = "name,length,width\nbit,250,70\n"
 const size_rule = "tenths of a millimetre, in digits alone, from 1 to 2147483647"
 
+test "sizes may have leading zeros, and a wall may leave no room" with scenarios {
+  kit_text = "name,length,width\ncutters,400,1000\nsocket,260,round\nhacksaw,4200,1300\n"
+  stdout = """
+    Placed: 0 parts on 0 trays (300.0 x 200.0 mm, walls 100.0 mm)
+
+    Too large for the tray: 2 parts
+    Part     Size (mm)     Cutout  Shape (mm)
+    cutters  40.0 x 100.0     101  rectangle 106.0 x 46.0
+    socket   round 26.0       201  circle 56.0
+
+    Too large: 1 part
+    Part     Size (mm)
+    hacksaw  420.0 x 130.0
+
+    """
+  expect run_with_kit(
+    "testdata/catalogs/one-of-each.txt kit.csv --tray 03000x02000 --wall 01000",
+    kit_text,
+  ) == CommandResult { stdout }
+}
+
 test "a tray that isn't two sizes in digits is refused" with scenarios {
   tray = each(
     "425.0x284.0",

@@ -225,3 +225,17 @@ test "a kit that's too large for the tray takes no trays" with scenarios {
   expect run_with_kit("testdata/catalogs/one-circle.txt kit.csv --tray 520x519", kit_text)
     == CommandResult { stdout }
 }
+
+test "a kit of only blank rows takes no trays" with scenarios {
+  kit_text = "name,length,width\n,,\n"
+  stdout = """
+    Placed: 0 parts on 0 trays (425.0 x 284.0 mm, walls 10.0 mm)
+
+    Too large for the tray: 0 parts
+
+    Too large: 0 parts
+
+    """
+  expect run_with_kit("testdata/catalogs/one-of-each.txt kit.csv --tray 4250x2840", kit_text)
+    == CommandResult { stdout }
+}
