@@ -1,14 +1,12 @@
 #!/usr/bin/env python3
-"""Checks the exit code of the built program, $PROGRAM, when the library fails at an awkward time."""
+"""Checks the exit code of the built program when the library fails at an awkward time."""
 import functools
-import os
 import random
-import subprocess
 import time
 from pathlib import Path
 from signal import SIGABRT, SIGKILL, SIGSEGV, SIGSTOP, SIGTERM
 
-from library import crash_library
+from program import Run, sheet_of
 
 TRAY = ["--tray", "4250x2840"]
 HEADINGS = "name,length,width,quantity\n"
@@ -23,39 +21,28 @@ Path("varied-kit").write_text(HEADINGS + "".join(f"bit,{n},300,1\n" for n in ran
 Path("wordy-kit").write_text(HEADINGS + "pliers" * 1000 + ",1000,400,1000\n")
 
 
-def start(*arguments):
-    command = [os.environ["PROGRAM"], "catalog", *arguments]
-    return subprocess.Popen(command, bufsize=0, stdout=subprocess.PIPE, stderr=subprocess.PIPE)
-
-
-def finish(program, printed=b""):
-    """Returns the program's exit code, all of its output and its errors."""
-    rest, errors = program.communicate(timeout=50)
-    return program.returncode, printed + rest, errors.decode(errors="replace")
-
-
 @functools.cache
 def calm_sheet(*arguments):
-    code, sheet, errors = finish(start(*arguments))
-    assert code == 0 and sheet.endswith(b"\nToo large: 0 parts\n"), errors
+    sheet = sheet_of("catalog", *arguments)
+    assert sheet.endswith("\nToo large: 0 parts\n")
     return sheet
 
 
 def crash_while_printing(signal, *arguments):
     """Returns whether the library was still there to be sent the signal."""
     expected = calm_sheet(*arguments)
-    program = start(*arguments)
-    printed = program.stdout.read(1)
-    was_sent = crash_library(program, signal)
-    code, sheet, errors = finish(program, printed)
+    run = Run("catalog", *arguments)
+    run.wait_for_output()
+    was_sent = run.crash_library(signal)
+    code, sheet, errors = run.finish()
     assert (code, sheet) == (0, expected), (signal, code, errors)
     return was_sent
 
 
-def check_crashed_run(program, printed, expected):
+def check_crashed_run(run, expected):
     """There's the whole sheet and 0, or else no sheet and README.md's code for what went wrong."""
-    code, sheet, errors = finish(program, printed)
-    assert sheet == (expected if code == 0 else b""), (code, errors)
+    code, sheet, errors = run.finish()
+    assert sheet == (expected if code == 0 else ""), (code, errors)
     if errors.startswith("stopped: the foreign module src/catalog can't start: "):
         assert code == 2, errors  # The runtime chooses this, before main begins.
     else:
@@ -67,25 +54,25 @@ def crash_at_any_moment(rng, *arguments):
     expected = calm_sheet(*arguments)
     seconds = time.monotonic() - started
     for _ in range(100):
-        program = start(*arguments)
+        run = Run("catalog", *arguments)
         signal = rng.choice([SIGSEGV, SIGKILL, SIGABRT, SIGTERM])
 
         # The last moments are short, so half of the runs wait for the sheet to begin.
         if rng.random() < 0.5:
-            printed, delay = program.stdout.read(1), rng.uniform(0, 0.0005)
+            run.wait_for_output()
+            time.sleep(rng.uniform(0, 0.0005))
         else:
-            printed, delay = b"", rng.uniform(0, seconds)
-        time.sleep(delay)
-        crash_library(program, signal)
-        check_crashed_run(program, printed, expected)
+            time.sleep(rng.uniform(0, seconds))
+        run.crash_library(signal)
+        check_crashed_run(run, expected)
 
 
 # The library crashes as soon as its process appears.
 for _ in range(40):
-    program = start("kit")
-    while not crash_library(program, SIGSEGV) and program.poll() is None:
+    run = Run("catalog", "kit")
+    while not run.crash_library(SIGSEGV) and run.is_running():
         pass
-    check_crashed_run(program, b"", calm_sheet("kit"))
+    check_crashed_run(run, calm_sheet("kit"))
 
 for seed, options in enumerate([[], TRAY]):
     crash_at_any_moment(random.Random(seed), "varied-kit", *options)

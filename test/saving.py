@@ -1,23 +1,16 @@
 #!/usr/bin/env python3
-"""Runs the built program, $PROGRAM, while its files are saved again with the same contents."""
+"""Runs the built program while its files are saved again with the same contents."""
 import itertools
 import os
-import subprocess
 import threading
 import time
 from pathlib import Path
 
-from library import crash_library
+from program import PausedRun, Run, sheet_of
 
-PROGRAM = os.environ["PROGRAM"]
 CATALOG = "101 rectangle 1060 460\n"
 KIT = "name,length,width\npliers,1000,400\n"
 CHANGED = "foamfit: the catalog's file has changed since the command started, so there's no sheet\n"
-
-
-def run(catalog):
-    done = subprocess.run([PROGRAM, catalog, "kit"], capture_output=True, text=True, timeout=50)
-    return done.returncode, done.stdout, done.stderr
 
 
 def rename_over(name, text):
@@ -43,7 +36,7 @@ def check_while_saving(catalog, save):
     saver.start()
     try:
         for _ in range(100):
-            code, sheet, errors = run(catalog)
+            code, sheet, errors = Run(catalog, "kit").finish()
             assert (code, sheet) == (0, calm_sheet) or (code, sheet, errors) == (1, "", CHANGED), (
                 catalog, code, errors
             )
@@ -52,10 +45,22 @@ def check_while_saving(catalog, save):
         saver.join()
 
 
+def reload_after(catalog, save):
+    """Saves the catalog once it's been loaded, and then crashes the library."""
+    run = PausedRun(catalog)
+    save()
+    assert run.crash_library()
+    run.send_kit(KIT)
+    code, sheet, errors = run.finish()
+    assert (code, sheet) == (0, calm_sheet) or (
+        (code, sheet) == (1, "") and errors.endswith(CHANGED)
+    ), (catalog, code, errors[-200:])
+
+
 Path("catalog").write_text(CATALOG)
 Path("kit").write_text(KIT)
-code, calm_sheet, errors = run("catalog")
-assert code == 0 and calm_sheet.startswith("Placed: 1 part\n"), errors
+calm_sheet = sheet_of("catalog", "kit")
+assert calm_sheet.startswith("Placed: 1 part\n")
 
 check_while_saving("catalog", lambda: rename_over("catalog", CATALOG))
 check_while_saving("catalog", lambda: rename_over("kit", KIT))
@@ -70,23 +75,6 @@ check_while_saving("folder/catalog", lambda: link_to(next(folders), "folder"))
 link_to("a/catalog", "link")
 check_while_saving("link", lambda: link_to(f"{next(folders)}/catalog", "link"))
 
-
-def reload_after(catalog, save):
-    """Saves the catalog once it's been loaded, and then crashes the library."""
-    with open("out", "w") as out, open("err", "w") as err:
-        program = subprocess.Popen([PROGRAM, catalog, "pipe"], stdout=out, stderr=err)
-    with open("pipe", "w") as kit:  # This waits for the program, which has loaded the catalog.
-        save()
-        assert crash_library(program)
-        kit.write(KIT)
-    code = program.wait(timeout=50)
-    sheet, errors = Path("out").read_text(), Path("err").read_text(errors="replace")
-    assert (code, sheet) == (0, calm_sheet) or (
-        (code, sheet) == (1, "") and errors.endswith(CHANGED)
-    ), (catalog, code, errors[-200:])
-
-
-os.mkfifo("pipe")
 reload_after("catalog", lambda: rename_over("catalog", CATALOG))
 link_to("a/catalog", "link")
 reload_after("link", lambda: link_to("b/catalog", "link"))
@@ -95,4 +83,5 @@ reload_after("link", lambda: link_to("b/catalog", "link"))
 os.chmod("catalog", 0)
 link_to("/proc/version", "link")
 for catalog in "catalog", "/proc/version", "link", "/proc/self/cwd/b/catalog":
-    assert run(catalog) == (2, "", f"foamfit: {catalog}: Permission denied\n"), run(catalog)
+    result = Run(catalog, "kit").finish()
+    assert result == (2, "", f"foamfit: {catalog}: Permission denied\n"), result
