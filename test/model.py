@@ -1,10 +1,10 @@
 #!/usr/bin/env python3
-"""Compares the sheets of the built program, $PROGRAM, with a plain reading of the spec."""
+"""Compares the sheets of the built program with a plain reading of the spec."""
 import math
-import os
 import random
-import subprocess
 from pathlib import Path
+
+from program import sheet_of
 
 
 def fits(length, width, shape):
@@ -134,70 +134,90 @@ def expected_layout(catalog, kit, tray, wall):
     ]
 
 
-def check(
-    seed,
-    cutout_count,
-    part_count,
-    step=20,
-    numbers=range(10_000),
-    quantities=None,
-    foam=None,
-    round_share=0,
-):
-    rng = random.Random(seed)
+class Draw:
+    """Draws a catalog and a kit from a seed.
 
-    # Round sizes make many ties, and many parts that fit or miss by a tenth of a millimetre.
-    def cutout_size():
-        return step * rng.randint(1, 16)
+    Each cutout's size is a multiple of the step, and so is each part's with its clearance, give or
+    take a tenth of a millimetre. That makes many ties, and many parts that only just fit or miss.
+    """
 
-    def part_size():
-        # Its clearance brings it up to a round size.
-        return cutout_size() - 60 % step + rng.choice([-1, 0, 0, 1])
+    def __init__(self, seed, step=20):
+        self.rng = random.Random(seed)
+        self.step = step
 
-    catalog = {
-        number: ("circle", cutout_size())
-        if rng.random() < 0.3
-        else ("rectangle", cutout_size(), cutout_size())
-        for number in rng.sample(numbers, cutout_count)
-    }
-    kit = [(f"part{index}", part_size(), part_size()) for index in range(part_count)]
-    for at in rng.sample(range(part_count), int(round_share * part_count)):
-        kit[at] = (*kit[at][:2], "round")
+    def cutout_size(self):
+        return self.step * self.rng.randint(1, 16)
 
+    def part_size(self):
+        return self.cutout_size() - 60 % self.step + self.rng.choice([-1, 0, 0, 1])
+
+    def catalog(self, count, numbers=range(10_000)):
+        return {
+            number: ("circle", self.cutout_size())
+            if self.rng.random() < 0.3
+            else ("rectangle", self.cutout_size(), self.cutout_size())
+            for number in self.rng.sample(numbers, count)
+        }
+
+    def rows(self, count, quantities=None, round_share=0):
+        """Each is a name, a length and a width, and then one of the quantities if there are any."""
+        rows = [(f"part{index}", self.part_size(), self.part_size()) for index in range(count)]
+        for at in self.rng.sample(range(count), int(round_share * count)):
+            rows[at] = (*rows[at][:2], "round")
+        return [(*row, self.rng.choice(quantities)) for row in rows] if quantities else rows
+
+
+def pieces(rows):
+    """A row with a quantity stands for that many copies of it, and a blank quantity is 1."""
+    return [row[:3] for row in rows for _ in range(row[3] if len(row) > 3 and row[3] else 1)]
+
+
+def write_files(catalog, rows):
     lines = [" ".join(map(str, (number, *shape))) for number, shape in catalog.items()]
     Path("catalog").write_text("\n".join(lines))
-    if quantities:
-        rows = [(*part, rng.choice(quantities)) for part in kit]
-        kit = [tuple(part) for *part, quantity in rows for _ in range(quantity or 1)]
-        kit_text = "name,length,width,quantity\n" + "".join("%s,%d,%s,%s\n" % row for row in rows)
-    else:
-        kit_text = "name,length,width\n" + "".join("%s,%d,%s\n" % part for part in kit)
-    Path("kit").write_text(kit_text)
-    command = [os.environ["PROGRAM"], "catalog", "kit"]
-    if foam:
-        tray, wall = foam
-        command += ["--tray", "%dx%d" % tray, "--wall", str(wall)]
-    sheet = subprocess.check_output(command, text=True)
-    printed = [" ".join(line.split()) for line in sheet.splitlines()]
+    headings = ("name", "length", "width", "quantity")[: len(rows[0])]
+    Path("kit").write_text("".join(",".join(map(str, row)) + "\n" for row in [headings, *rows]))
+
+
+def printed_lines(foam):
+    """Runs the program on those files, and returns its sheet without the padding."""
+    options = ["--tray", "%dx%d" % foam[0], "--wall", str(foam[1])] if foam else []
+    return [" ".join(line.split()) for line in sheet_of("catalog", "kit", *options).splitlines()]
+
+
+def check(seed, catalog, rows, foam=None):
+    """Compares the program's sheet with the model's. The foam is a tray's size and a wall."""
+    write_files(catalog, rows)
+    printed = printed_lines(foam)
+    kit = pieces(rows)
     expected = expected_layout(catalog, kit, *foam) if foam else expected_sheet(catalog, kit)
     for line, expected_line in zip(printed, expected):
         assert line == expected_line, f"seed {seed}: got {line!r}, expected {expected_line!r}"
     assert len(printed) == len(expected), f"seed {seed}: the sheet has the wrong number of lines"
 
 
+HUGE_STEP = 2**27 - 1  # This gives sizes of up to 31 bits.
+
 for seed in range(100):
-    check(seed, cutout_count=seed, part_count=100)
-check(seed=100, cutout_count=5000, part_count=200)
-check(seed=101, cutout_count=10, part_count=100_000)
+    draw = Draw(seed)
+    check(seed, draw.catalog(seed), draw.rows(100))
+
+# A long catalog, and a long kit.
+for seed, cutout_count, row_count in (100, 5000, 200), (101, 10, 100_000):
+    draw = Draw(seed)
+    check(seed, draw.catalog(cutout_count), draw.rows(row_count))
 
 # Sizes and catalog numbers of up to 31 bits, which have to survive the C library and its glue.
 for seed in range(102, 112):
-    check(seed, cutout_count=60, part_count=200, step=2**27 - 1, numbers=range(2**31))
+    draw = Draw(seed, HUGE_STEP)
+    check(seed, draw.catalog(60, numbers=range(2**31)), draw.rows(200))
 
-# A row with a quantity gives the sheet of that many copies of it, and a blank quantity is 1.
+# Quantities, from blank to the largest.
 for seed in range(112, 122):
-    check(seed, cutout_count=20, part_count=100, quantities=["", 1, 2, 3, 10])
-check(seed=122, cutout_count=10, part_count=100, quantities=[1000])
+    draw = Draw(seed)
+    check(seed, draw.catalog(20), draw.rows(100, quantities=["", 1, 2, 3, 10]))
+draw = Draw(122)
+check(122, draw.catalog(10), draw.rows(100, quantities=[1000]))
 
 # Trays from less than one pocket to more than the kit, which many boxes fit or miss by a tenth.
 for seed in range(200, 400):
@@ -205,22 +225,29 @@ for seed in range(200, 400):
     limits = rng.choices([20, 60, 120], k=2)
     tray = tuple(20 * rng.randint(8, limit) - rng.choice([0, 0, 1]) for limit in limits)
     wall = rng.choice([1, 10, 20, 20, 40])
-    check(seed, cutout_count=seed % 100, part_count=30, quantities=[1, 1, 4], foam=(tray, wall))
+    draw = Draw(seed)
+    check(seed, draw.catalog(seed % 100), draw.rows(30, quantities=[1, 1, 4]), (tray, wall))
 
 # Crowded trays, with few boxes that line up.
 for seed in range(400, 404):
-    check(seed, cutout_count=200, part_count=150, step=67, foam=((7001, 5003), 7))
+    draw = Draw(seed, step=67)
+    check(seed, draw.catalog(200), draw.rows(150), foam=((7001, 5003), 7))
 
 # Trays, walls and spots of up to 31 bits.
 for seed in range(404, 414):
     foam = (2**31 - 1, 2**31 - 1), 8 ** (seed - 404)
-    check(seed, cutout_count=60, part_count=60, step=2**27 - 1, foam=foam)
+    draw = Draw(seed, HUGE_STEP)
+    check(seed, draw.catalog(60), draw.rows(60), foam)
 
 # Round parts among others, with and without trays.
 for seed in range(500, 560):
-    check(seed, cutout_count=seed - 500, part_count=100, round_share=0.5)
+    draw = Draw(seed)
+    check(seed, draw.catalog(seed - 500), draw.rows(100, round_share=0.5))
     foam = (1200 - seed % 2, 340 + 20 * (seed % 7)), 20
-    check(seed, cutout_count=40, part_count=30, quantities=["", 1, 4], foam=foam, round_share=0.5)
+    draw = Draw(seed)
+    check(seed, draw.catalog(40), draw.rows(30, quantities=["", 1, 4], round_share=0.5), foam)
 for seed in range(560, 570):
-    check(seed, cutout_count=60, part_count=200, step=2**27 - 1, round_share=0.5)
-check(seed=570, cutout_count=10, part_count=100, quantities=[1000], round_share=0.5)
+    draw = Draw(seed, HUGE_STEP)
+    check(seed, draw.catalog(60), draw.rows(200, round_share=0.5))
+draw = Draw(570)
+check(570, draw.catalog(10), draw.rows(100, quantities=[1000], round_share=0.5))
