@@ -6,7 +6,7 @@ import time
 from pathlib import Path
 from signal import SIGABRT, SIGKILL, SIGSEGV, SIGSTOP, SIGTERM
 
-from program import Run, sheet_of
+from program import Run, output_of
 
 TRAY = ["--tray", "4250x2840"]
 HEADINGS = "name,length,width,quantity\n"
@@ -23,7 +23,7 @@ Path("wordy-kit").write_text(HEADINGS + "pliers" * 1000 + ",1000,400,1000\n")
 
 @functools.cache
 def calm_sheet(*arguments):
-    sheet = sheet_of("catalog", *arguments)
+    sheet = output_of("catalog", *arguments)
     assert sheet.endswith("\nToo large: 0 parts\n")
     return sheet
 

@@ -4,7 +4,7 @@ import math
 import random
 from pathlib import Path
 
-from program import sheet_of
+from program import output_of
 
 
 def fits(length, width, shape):
@@ -182,7 +182,7 @@ def write_files(catalog, rows):
 def printed_lines(foam):
     """Runs the program on those files, and returns its sheet without the padding."""
     options = ["--tray", "%dx%d" % foam[0], "--wall", str(foam[1])] if foam else []
-    return [" ".join(line.split()) for line in sheet_of("catalog", "kit", *options).splitlines()]
+    return [" ".join(line.split()) for line in output_of("catalog", "kit", *options).splitlines()]
 
 
 def check(seed, catalog, rows, foam=None):

@@ -70,7 +70,7 @@ class PausedRun(Run):
             self.kit.write(text)
 
 
-def sheet_of(*arguments, timeout=50):
+def output_of(*arguments, timeout=50):
     """Returns what's printed by a run that has to succeed."""
     result = Run(*arguments).finish(timeout)
     assert result.code == 0, (arguments, result.code, result.errors)

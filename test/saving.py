@@ -6,7 +6,7 @@ import threading
 import time
 from pathlib import Path
 
-from program import PausedRun, Run, sheet_of
+from program import PausedRun, Run, output_of
 
 CATALOG = "101 rectangle 1060 460\n"
 KIT = "name,length,width\npliers,1000,400\n"
@@ -59,7 +59,7 @@ def reload_after(catalog, save):
 
 Path("catalog").write_text(CATALOG)
 Path("kit").write_text(KIT)
-calm_sheet = sheet_of("catalog", "kit")
+calm_sheet = output_of("catalog", "kit")
 assert calm_sheet.startswith("Placed: 1 part\n")
 
 check_while_saving("catalog", lambda: rename_over("catalog", CATALOG))

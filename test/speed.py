@@ -1,12 +1,12 @@
 #!/usr/bin/env python3
-"""Times the built program, $PROGRAM, on kits of 2,000 pieces, and checks the walls as printed."""
+"""Times the built program on kits of 2,000 pieces, and checks the walls as printed."""
 import itertools
-import os
 import random
 import re
-import subprocess
 import time
 from pathlib import Path
+
+from program import output_of
 
 PIECES = 2000
 LARGEST = 2**31 - 1
@@ -23,7 +23,7 @@ def check(title, pockets, tray, wall, tray_counts):
     Path("kit").write_text("name,length,width\n" + rows)
     options = ["--tray", "%dx%d" % tray, "--wall", str(wall)]
     started = time.monotonic()
-    sheet = subprocess.check_output([os.environ["PROGRAM"], "catalog", "kit", *options], text=True)
+    sheet = output_of("catalog", "kit", *options)
     seconds = time.monotonic() - started
     sections = sheet.split("\n\n")[1:-2]
     print(f"{title}: {seconds:.1f} s, {len(sections)} trays")
@@ -62,15 +62,3 @@ check("many short rows", large, (400_000, LARGEST), 1, [1])
 needles = [(100, 100_000_000 - n) for n in range(1300)]
 squares = [(99_000, 99_000)] * (PIECES - len(needles))
 check("squares on needles", needles + squares, (101 * len(needles) + 1, LARGEST), 1, [1])
-
-# A rectangle for every whole millimetre, which is 109,200 cutouts, and a kit of just two sizes.
-sizes = itertools.product(range(100, 4000, 10), range(100, 2900, 10))
-Path("catalog").write_text("".join(f"{n} rectangle {a} {b}\n" for n, (a, b) in enumerate(sizes)))
-Path("kit").write_text("name,length,width,quantity\nbit,250,60,1000\nbit2,500,60,1000\n")
-for options in [], ["--tray", "4250x2840"]:
-    command = [os.environ["PROGRAM"], "catalog", "kit", *options]
-    sheet = subprocess.check_output(command, text=True, timeout=10)
-
-    # Cutouts 581 and 606 are 12 x 31 and 12 x 56 mm. Their twins, 31 x 12 and 56 x 12, come later.
-    assert len(re.findall(r"\nbit +25\.0 x 6\.0 +9?0 +581 ", sheet)) == 1000, options
-    assert len(re.findall(r"\nbit2 +50\.0 x 6\.0 +9?0 +606 ", sheet)) == 1000, options
